@@ -1,0 +1,115 @@
+// The studio's scene, and the renderer that turns one slice of it into a layer. A chimney smokes in
+// front of the moon, and the smoke drifts toward the camera, passing behind a water tower and in
+// front of a pylon.
+import ./span { Span }
+
+// The upper limit only keeps the arithmetic from overflowing.
+pub type Count = Int where 1 <= it <= 65_535
+
+// One frame, cut into `layers` slices of equal thickness.
+pub data Scene { width: Count, height: Count, layers: Count }
+
+pub fn Scene.pixels(self) -> Span { Span { start: 0, end: @width * @height } }
+
+pub fn Scene.depths(self) -> Span { Span { start: 0, end: @layers } }
+
+// One pixel of one layer, in 255ths: the light that it adds, and how much it hides of what's
+// behind.
+pub data Sample { light: u8, opacity: u8 } where light <= opacity
+
+// The stage is 1,000 units wide, high and deep, whatever the size of the picture.
+type Coordinate = Int where 0 <= it < 1000
+type Radius = Int where 1 <= it <= 1000
+type Shape = box | disc | puff
+
+// A flat thing that faces the camera at distance z.
+data Prop {
+  shape: Shape,
+  x: Coordinate,
+  y: Coordinate,
+  z: Coordinate,
+  rx: Radius,
+  ry: Radius,
+  gray: u8,
+}
+
+// From near to far.
+const props: List<Prop> = [
+  Prop { shape: :puff, x: 890, y: 330, z: 40, rx: 150, ry: 230, gray: 150 },
+  Prop { shape: :disc, x: 620, y: 330, z: 130, rx: 75, ry: 150, gray: 255 },  // the water tower
+  Prop { shape: :box, x: 580, y: 720, z: 140, rx: 8, ry: 280, gray: 200 },
+  Prop { shape: :box, x: 660, y: 720, z: 150, rx: 8, ry: 280, gray: 200 },
+  Prop { shape: :puff, x: 770, y: 300, z: 230, rx: 150, ry: 220, gray: 140 },
+  Prop { shape: :box, x: 860, y: 560, z: 330, rx: 14, ry: 440, gray: 255 },  // the pylon
+  Prop { shape: :box, x: 860, y: 230, z: 340, rx: 80, ry: 22, gray: 255 },
+  Prop { shape: :puff, x: 620, y: 270, z: 420, rx: 160, ry: 220, gray: 130 },
+  Prop { shape: :puff, x: 470, y: 260, z: 510, rx: 130, ry: 180, gray: 120 },
+  Prop { shape: :puff, x: 350, y: 300, z: 600, rx: 110, ry: 150, gray: 100 },
+  Prop { shape: :puff, x: 255, y: 380, z: 670, rx: 80, ry: 120, gray: 80 },
+  Prop { shape: :puff, x: 195, y: 480, z: 730, rx: 50, ry: 100, gray: 80 },
+  Prop { shape: :box, x: 180, y: 670, z: 790, rx: 28, ry: 130, gray: 175 },    // the chimney
+  Prop { shape: :box, x: 250, y: 890, z: 800, rx: 180, ry: 110, gray: 145 },   // its factory
+  Prop { shape: :disc, x: 260, y: 230, z: 990, rx: 125, ry: 200, gray: 230 },  // the moon
+]
+
+const mist_top = 800
+const mist_gray: u8 = 110
+
+fn tinted(gray: u8, opacity: u8) -> Sample {
+  Sample { light: u8(Int(gray) * opacity / 255), opacity }
+}
+
+fn Prop.sample(self, x: Coordinate, y: Coordinate) -> Sample {
+  // The offsets from the center, in hundredths of the radius.
+  across = (x - @x).abs() * 100 / @rx
+  down = (y - @y).abs() * 100 / @ry
+  if across > 100 or down > 100 { return tinted(@gray, 0) }
+
+  distance_squared = across * across + down * down
+  opacity: u8 = match @shape {
+    :box => 255
+    :disc | :puff if distance_squared >= 10_000 => 0
+    :disc => 255
+    :puff => u8((10_000 - distance_squared) * 220 / 10_000)
+  }
+
+  tinted(@gray, opacity)
+}
+
+// Mist lies along the ground at every depth, so a thinner slice has less of it.
+fn Scene.mist(self, y: Coordinate) -> Sample {
+  tinted(mist_gray, if y < mist_top { 0 } else { u8((y - mist_top).ceil_div(@layers)) })
+}
+
+// Props in the same slice are flattened into one sample. That rounds, as any renderer does, and
+// it's only from the layers on that the arithmetic is exact.
+fn Sample.flattened_over(self, back: Sample) -> Sample {
+  through = 255 - Int(@opacity)
+  Sample {
+    light: u8(@light + through * back.light / 255),
+    opacity: u8(@opacity + through * back.opacity / 255),
+  }
+}
+
+// Renders one pixel of one layer. Outside the frame there's nothing.
+pub fn Scene.sample(self, depth: Size, pixel: Size) -> Sample {
+  claim never panics
+
+  if not (@depths().has(depth) and @pixels().has(pixel)) { return Sample { light: 0, opacity: 0 } }
+
+  x = center(pixel % @width, @width)
+  y = center(pixel / @width, @height)
+  var sample = @mist(y)
+  for prop in props {
+    if prop.z * @layers / 1000 == depth { sample = sample.flattened_over(prop.sample(x, y)) }
+  }
+
+  sample
+}
+
+// Where the middle of a row or a column is on the stage.
+fn center(cell: Size, cells: Count) -> Coordinate {
+  require cell < cells
+
+  (2 * cell + 1) * 500 / cells
+}
