@@ -1,0 +1,119 @@
+// Exact compositing. A pixel is a pair of fractions that are never rounded, so it makes no
+// difference how layers are grouped, as long as they stay in order.
+import big { Nat }
+import ./scene { Sample, Scene }
+
+// Some layers give off `light / scale`, and let `through / scale` of what's behind them pass.
+pub spec data Fractions { light: Int, through: Int, scale: Int }
+
+pub spec fn Fractions.over(self, back: Fractions) -> Fractions {
+  Fractions {
+    light: @light * back.scale + @through * back.light,
+    through: @through * back.through,
+    scale: @scale * back.scale,
+  }
+}
+
+// The nearest of 256 grays, with a half rounded up.
+pub spec fn Fractions.shade(self) -> Int {
+  if @scale > 0 { (510 * @light + @scale) / (2 * @scale) } else { 0 }
+}
+
+pub spec fn nothing() -> Fractions { Fractions { light: 0, through: 1, scale: 1 } }
+
+pub spec fn fractions_of(sample: Sample) -> Fractions {
+  if sample.opacity == 0 { return nothing() }
+  Fractions { light: sample.light, through: 255 - sample.opacity, scale: 255 }
+}
+
+pub spec fn layer_at(scene: Scene, pixel: Int, depth: Int) -> Fractions {
+  opaque
+  if not (scene.pixels().start <= pixel < scene.pixels().end and 0 <= depth < scene.layers) {
+    return nothing()
+  }
+
+  fractions_of(scene.sample(depth, pixel))
+}
+
+// What a single machine gets for a pixel: it takes each layer from `near` up to `far` once, in
+// order.
+pub spec fn in_depth_order(scene: Scene, pixel: Int, near: Int, far: Int) -> Fractions {
+  decreases far - near
+
+  if far <= near { return nothing() }
+  in_depth_order(scene, pixel, near, far - 1).over(layer_at(scene, pixel, far - 1))
+}
+
+proof fn grouping_is_free(a: Fractions, b: Fractions, c: Fractions) {
+  claim a.over(b).over(c) == a.over(b.over(c))
+}
+
+// This is why the work can be shared out at all.
+pub proof fn adjoining_ranges_merge(scene: Scene, pixel: Int, near: Int, middle: Int, far: Int) {
+  require near <= middle <= far
+  decreases far - middle
+  claim in_depth_order(scene, pixel, near, middle).over(in_depth_order(scene, pixel, middle, far))
+    == in_depth_order(scene, pixel, near, far)
+
+  if middle < far {
+    adjoining_ranges_merge(scene, pixel, near, middle, far - 1)
+    grouping_is_free(
+      in_depth_order(scene, pixel, near, middle),
+      in_depth_order(scene, pixel, middle, far - 1),
+      layer_at(scene, pixel, far - 1),
+    )
+  }
+}
+
+type Blend { light: Nat, through: Nat, scale: Nat }
+
+// Most pixels of most layers are empty, and those have no blend.
+pub type Pixel { blend: Frozen<Blend>? }
+
+pub spec fn Pixel.value(self) -> Fractions {
+  blend = @blend else return nothing()
+  Fractions {
+    light: blend.light.value(),
+    through: blend.through.value(),
+    scale: blend.scale.value(),
+  }
+}
+
+pub fn Pixel.empty() -> Pixel { Pixel { blend: none } }
+
+pub fn Pixel.of(sample: Sample) -> Pixel {
+  claim result.value() == fractions_of(sample)
+
+  if sample.opacity == 0 { return Pixel.empty() }
+  Pixel {
+    blend: Frozen.of(Blend {
+      light: Nat.from_u64(sample.light),
+      through: Nat.from_u64(255 - sample.opacity),
+      scale: Nat.from_u64(255),
+    }),
+  }
+}
+
+pub fn Pixel.over(self, behind: Pixel) -> Pixel {
+  claim result.value() == @value().over(behind.value())
+
+  front = @blend else return behind
+  back = behind.blend else return self
+  Pixel {
+    blend: Frozen.of(Blend {
+      light: front.light.mul(back.scale).add(front.through.mul(back.light)),
+      through: front.through.mul(back.through),
+      scale: front.scale.mul(back.scale),
+    }),
+  }
+}
+
+// The gray that the pixel shows against black. Nothing else in compositing rounds.
+pub fn Pixel.shade(self) -> u8 {
+  claim result == @value().shade()
+
+  blend = @blend else return 0
+  numerator = blend.light.mul(Nat.from_u64(510)).add(blend.scale)
+  division = numerator.div_rem(blend.scale.add(blend.scale)) else panic("a scale is never 0")
+  u8(division.quotient.to_u64() else panic("no pixel is brighter than white"))
+}
