@@ -7,6 +7,8 @@ pub fn Span.length(self) -> Size { @end - @start }
 
 pub fn Span.has(self, number: Int) -> Bool { @start <= number < @end }
 
+pub fn Span.contains(self, other: Span) -> Bool { @start <= other.start and other.end <= @end }
+
 // Both ends are shown, as in "4-7", since that's how people read a range.
 pub Span is Shown {
   fn text(self) -> Text {
@@ -17,6 +19,9 @@ pub Span is Shown {
     }
   }
 }
+
+// A region of the picture, through a range of depths.
+pub data Block { depths: Span, region: Span }
 
 expect "{Span { start: 4, end: 8 }}" == "4-7"
 expect "{Span { start: 4, end: 5 }}" == "4"
