@@ -37,8 +37,8 @@ data Prop {
 const props: List<Prop> = [
   Prop { shape: :puff, x: 890, y: 330, z: 40, rx: 150, ry: 230, gray: 150 },
   Prop { shape: :disc, x: 620, y: 330, z: 130, rx: 75, ry: 150, gray: 255 },  // the water tower
-  Prop { shape: :box, x: 580, y: 720, z: 140, rx: 8, ry: 280, gray: 200 },
-  Prop { shape: :box, x: 660, y: 720, z: 150, rx: 8, ry: 280, gray: 200 },
+  Prop { shape: :box, x: 580, y: 720, z: 140, rx: 13, ry: 280, gray: 200 },
+  Prop { shape: :box, x: 660, y: 720, z: 150, rx: 13, ry: 280, gray: 200 },
   Prop { shape: :puff, x: 770, y: 300, z: 230, rx: 150, ry: 220, gray: 140 },
   Prop { shape: :box, x: 860, y: 560, z: 330, rx: 14, ry: 440, gray: 255 },  // the pylon
   Prop { shape: :box, x: 860, y: 230, z: 340, rx: 80, ry: 22, gray: 255 },

@@ -1,0 +1,22 @@
+// These tests run the real main on a simulated machine.
+import server/scenarios { run_command }
+
+fn with_tool(body: fn()) { scenarios.run(main, autostart: false, body) }
+
+test "it draws a picture of the size that's asked for" with scenarios {
+  with_tool(() => {
+    result = run_command("--width 30 --height 5")
+    expect result.exit_code == 0
+    rows = result.stdout.lines().filter(line => line.starts_with("|"))
+    expect rows.map(row => row.size) == [32, 32, 32, 32, 32]
+    expect rows.any(row => row.contains("@"))
+  })
+}
+
+test "wrong options are refused" with scenarios {
+  arguments = each("--nodes 0", "--width 0", "--height 65536", "--nodes many")
+  with_tool(() => {
+    result = run_command(arguments)
+    expect result.exit_code == 2 and result.stdout == ""
+  })
+}

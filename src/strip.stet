@@ -1,0 +1,47 @@
+// Finished parts of the picture. Once a pixel has every layer it's rounded to a gray, so the long
+// exact numbers never have to travel to the display.
+import ./piece { Piece }
+import ./pixel { in_depth_order }
+import ./scene { Scene }
+import ./span { Span }
+
+pub type Strip {
+  pub readonly scene: Scene,
+  pub readonly region: Span,
+  pub readonly shades: List<u8>,
+}
+  claim @shades.size == @region.length()
+
+  // Each gray is the single machine's exact result for all the layers, rounded once.
+  claim every i, shade in @shades {
+    shade == in_depth_order(@scene, @region.start + i, 0, @scene.layers).shade()
+  }
+
+pub fn Strip.finish(piece: Piece) -> Strip {
+  require piece.block.depths == piece.scene.depths()
+  claim result.scene == piece.scene and result.region == piece.block.region
+
+  Strip {
+    scene: piece.scene,
+    region: piece.block.region,
+    shades: piece.pixels.map(each => each.shade()),
+  }
+}
+
+// From dark to light.
+const glyphs = " .:-=+*#%@"
+
+// Draws the whole picture in a frame.
+pub fn Strip.drawing(self) -> Text {
+  require @region == @scene.pixels()
+
+  border = "+{"-".repeat(@scene.width)}+\n"
+  var drawing = copy border
+  for row in @shades.chunks(@scene.width) {
+    drawing.push('|')
+    for shade in row { drawing.push(glyphs[Int(shade) * glyphs.size / 256]) }
+    drawing.add("|\n")
+  }
+
+  drawing + border
+}
