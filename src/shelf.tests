@@ -1,0 +1,44 @@
+const frame = Scene { width: 4, height: 3, layers: 2 }
+
+type Edge = Int where 0 <= it <= 11
+
+fn block_between(depth: Size, a: Edge, b: Edge) -> Block {
+  Block {
+    depths: Span { start: depth, end: depth + 1 },
+    region: Span { start: min(a, b), end: max(a, b) + 1 },
+  }
+}
+
+test "overlapping pieces in any order make up just the blocks that they cover" (
+  stored: List<(Edge, Edge)>,
+  first: Edge,
+  last: Edge,
+) {
+  blocks = stored.map(((a, b)) => block_between(1, a, b))
+  var held = Shelf.new(frame)
+  for block in blocks { held.put(Piece.render(frame, block)) }
+
+  wanted = block_between(1, first, last)
+  var is_covered = true
+  for pixel in wanted.region.start..wanted.region.end {
+    if not blocks.any(block => block.region.has(pixel)) { is_covered = false }
+  }
+
+  expect held.has(wanted) == is_covered
+  if is_covered { expect held.get(wanted) == Piece.render(frame, wanted) }
+  expect not held.has(block_between(0, first, last))
+}
+
+test "a merged piece doesn't stand in for one of its layers" {
+  near = block_between(0, 0, 11)
+  var held = Shelf.new(frame)
+  held.put(Piece.render(frame, near).over(Piece.render(frame, block_between(1, 0, 11))))
+  expect not held.has(near)
+}
+
+test "a duplicate is kept once" {
+  block = block_between(0, 2, 5)
+  var held = Shelf.new(frame)
+  for _ in 0..2 { held.put(Piece.render(frame, block)) }
+  expect held.blocks() == [block]
+}
