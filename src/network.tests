@@ -1,0 +1,18 @@
+import ./span { Block, Span }
+
+fn ask_from(node: Size) -> Envelope {
+  one = Span { start: 0, end: 1 }
+  Envelope { from: :node(node), to: :display, message: :ask(Block { depths: one, region: one }) }
+}
+
+test "every message arrives once, within the longest delay, and not in order" {
+  sent = List.filled_by(100, node => ask_from(node))
+  var network = Network.new(1)
+  for envelope in sent { network.send(envelope, 10) }
+  expect network.arrivals(10).is_empty()
+
+  var arrived = List<Envelope>()
+  for now in 11..=10 + max_delay { arrived.append(network.arrivals(now)) }
+  expect arrived.size == sent.size and sent.all(envelope => arrived.has(envelope))
+  expect arrived != sent
+}
