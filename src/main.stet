@@ -1,14 +1,15 @@
 // The command, which reads its options, runs the simulation and prints what happened.
 import cli
 import io
-import ./central
 import ./scene { Count, Scene }
+import ./simulation { Setup }
 
 // Simulates render nodes that combine translucent layers by swapping pieces of the picture.
 data Options {
   nodes: Count = 6,    // how many render nodes there are, each with one layer
   width: Count = 76,   // the picture's width in characters
   height: Count = 24,  // the picture's height in lines
+  seed: Int = 1,       // chooses what the network does
 }
 
 Options is cli.Cli { nodes as "-n --nodes" }
@@ -16,7 +17,8 @@ Options is cli.Cli { nodes as "-n --nodes" }
 fn main() -> u8 {
   options = cli.read<Options>("layers") catch e { return cli.report(e) }
   frame = Scene { width: options.width, height: options.height, layers: options.nodes }
-  io.write_stdout(central.assemble(frame).drawing()) catch e {
+  outcome = simulation.run(Setup { frame, seed: options.seed })
+  io.write_stdout(outcome.picture.drawing()) catch e {
     return io.report(3, "layers: output was lost: {e}")
   }
 

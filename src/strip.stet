@@ -28,6 +28,19 @@ pub fn Strip.finish(piece: Piece) -> Strip {
   }
 }
 
+// The start of a picture, with no pixels yet.
+pub fn Strip.empty(scene: Scene) -> Strip {
+  Strip { scene, region: Span { start: 0, end: 0 }, shades: [] }
+}
+
+pub fn Strip.extend(edit self, next: Strip) {
+  require @scene == next.scene and @region.end == next.region.start
+  claim @scene == old @scene and @region.start == old @region.start
+
+  @shades.extend(next.shades)
+  @region = Span { start: @region.start, end: next.region.end }
+}
+
 // From dark to light.
 const glyphs = " .:-=+*#%@"
 

@@ -1,0 +1,103 @@
+// The rules that each render node follows. A node knows the scene, the schedule and the messages
+// that reach it, and nothing else.
+//
+// It makes each block that it owns, by asking the owners of the two halves for their pieces and
+// merging them. It hands over a block when it's asked, as soon as it has it.
+import ./message { Address, Envelope, Tick }
+import ./piece { Piece }
+import ./requests { Requests }
+import ./scene { Scene }
+import ./schedule { NodeId, Share }
+import ./shelf { Shelf }
+import ./span { Block }
+import ./strip { Strip }
+import ./turn { Turn }
+
+// A request that hasn't been answered yet.
+data Order { caller: Address, block: Block }
+
+pub type Node {
+  id: NodeId,
+  pub readonly shelf: Shelf,
+  duties: List<Block>,  // Those that are left, the earliest round first.
+  orders: List<Order>,
+  requests: Requests,
+}
+
+pub fn Node.new(frame: Scene, id: NodeId) -> Node {
+  Node {
+    id,
+    shelf: Shelf.new(frame),
+    duties: schedule.duties(frame, id),
+    orders: [],
+    requests: Requests.new(),
+  }
+}
+
+pub fn Node.step(edit self, now: Tick, take inbox: List<Envelope>) -> Turn {
+  var turn = Turn { now, actor: :node(@id) }
+  for envelope in take inbox { @receive(envelope) }
+
+  for block in replace(edit @duties, []) {
+    if @make(block, edit turn) { turn.note(:made(block)) } else { @duties.push(block) }
+  }
+
+  for order in replace(edit @orders, []) {
+    if @shelf.has(order.block) { @answer(order, edit turn) } else { @orders.push(order) }
+  }
+
+  turn
+}
+
+fn Node.receive(edit self, take envelope: Envelope) {
+  match take envelope.message {
+    :ask(block) => @orders.push(Order { caller: envelope.from, block })
+    :piece(piece) => @shelf.put(piece)
+    :strip(_) => panic("only the display is sent strips")
+  }
+}
+
+fn Node.answer(self, order: Order, edit turn: Turn) {
+  found = @shelf.get(order.block)
+  turn.send(order.caller, match order.caller {
+    :node(_) => :piece(found)
+    :display => :strip(Strip.finish(found))
+  })
+}
+
+// Renders or merges a block onto the shelf. Returns false if it has to wait for an input.
+fn Node.make(edit self, block: Block, edit turn: Turn) -> Bool {
+  if block.depths.length() < 2 {
+    @shelf.put(Piece.render(@shelf.frame, block))
+    return true
+  }
+
+  if not @gather(schedule.inputs(@shelf.frame, block), edit turn) { return false }
+
+  (near, far) = schedule.halves(block.depths)
+  front = @shelf.get(Block { ..block, depths: near })
+  back = @shelf.get(Block { ..block, depths: far })
+  @shelf.put(front.over(back))
+  true
+}
+
+// Works toward all of the shares at once. Returns true when they're all on the shelf.
+fn Node.gather(edit self, shares: [Share], edit turn: Turn) -> Bool {
+  var has_all = true
+  for share in shares {
+    if not @obtain(share, edit turn) { has_all = false }
+  }
+
+  has_all
+}
+
+fn Node.obtain(edit self, share: Share, edit turn: Turn) -> Bool {
+  if @shelf.has(share.block) { return true }
+  if share.owner == @id { return false }  // It's part of a duty that's still waiting.
+
+  if @requests.should_ask(share.owner, share.block) {
+    turn.send(:node(share.owner), :ask(share.block))
+  }
+
+  false
+}

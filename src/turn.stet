@@ -1,0 +1,17 @@
+// What a machine does in one tick. The rules only fill this in, and never touch the network.
+import ./message { Address, Envelope, Message, Tick }
+import ./span { Block }
+
+pub type Action = made(Block)  // It rendered or merged a block of its own.
+
+pub data Event { tick: Tick, actor: Address, action: Action }
+
+pub data Turn { now: Tick, actor: Address, outbox: List<Envelope> = [], events: List<Event> = [] }
+
+pub fn Turn.send(edit self, to: Address, take message: Message) {
+  @outbox.push(Envelope { from: @actor, to, message })
+}
+
+pub fn Turn.note(edit self, action: Action) {
+  @events.push(Event { tick: @now, actor: @actor, action })
+}
