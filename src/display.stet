@@ -25,7 +25,7 @@ pub fn Display.step(edit self, now: Tick, take inbox: List<Envelope>) -> Turn {
 
   @awaited.retain(share => not @strips.has(share.block.region.start))
   for share in @awaited {
-    if @requests.should_ask(share.owner, share.block) {
+    if @requests.should_ask(share.owner, share.block, now) {
       turn.send(:node(share.owner), :ask(share.block))
     }
   }

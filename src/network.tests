@@ -7,7 +7,7 @@ fn ask_from(node: Size) -> Envelope {
 
 test "every message arrives once, within the longest delay, and not in order" {
   sent = List.filled_by(100, node => ask_from(node))
-  var network = Network.new(1)
+  var network = Network.new(1, loss: 0)
   for envelope in sent { network.send(envelope, 10) }
   expect network.arrivals(10).is_empty()
 
@@ -15,4 +15,11 @@ test "every message arrives once, within the longest delay, and not in order" {
   for now in 11..=10 + max_delay { arrived.append(network.arrivals(now)) }
   expect arrived.size == sent.size and sent.all(envelope => arrived.has(envelope))
   expect arrived != sent
+}
+
+test "about the given share of messages is lost" {
+  var network = Network.new(1, loss: 30), arrived = 0
+  for node in 0..1000 { network.send(ask_from(node), 0) }
+  for now in 1..=max_delay { arrived += network.arrivals(now).size }
+  expect 650 < arrived < 750
 }

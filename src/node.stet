@@ -3,7 +3,7 @@
 //
 // It makes each block that it owns, by asking the owners of the two halves for their pieces and
 // merging them. It hands over a block when it's asked, as soon as it has it.
-import ./message { Address, Envelope, Tick }
+import ./message { Address, Envelope, Tick, round_trip }
 import ./piece { Piece }
 import ./requests { Requests }
 import ./scene { Scene }
@@ -13,14 +13,15 @@ import ./span { Block }
 import ./strip { Strip }
 import ./turn { Turn }
 
-// A request that hasn't been answered yet.
+// A request from another machine.
 data Order { caller: Address, block: Block }
 
 pub type Node {
   id: NodeId,
   pub readonly shelf: Shelf,
   duties: List<Block>,  // Those that are left, the earliest round first.
-  orders: List<Order>,
+  orders: List<Order>,  // Those that are waiting for their blocks.
+  answered_at: Map<Order, Tick>,
   requests: Requests,
 }
 
@@ -30,13 +31,14 @@ pub fn Node.new(frame: Scene, id: NodeId) -> Node {
     shelf: Shelf.new(frame),
     duties: schedule.duties(frame, id),
     orders: [],
+    answered_at: Map(),
     requests: Requests.new(),
   }
 }
 
 pub fn Node.step(edit self, now: Tick, take inbox: List<Envelope>) -> Turn {
   var turn = Turn { now, actor: :node(@id) }
-  for envelope in take inbox { @receive(envelope) }
+  for envelope in take inbox { @receive(envelope, now) }
 
   for block in replace(edit @duties, []) {
     if @make(block, edit turn) { turn.note(:made(block)) } else { @duties.push(block) }
@@ -49,15 +51,22 @@ pub fn Node.step(edit self, now: Tick, take inbox: List<Envelope>) -> Turn {
   turn
 }
 
-fn Node.receive(edit self, take envelope: Envelope) {
+fn Node.receive(edit self, take envelope: Envelope, now: Tick) {
   match take envelope.message {
-    :ask(block) => @orders.push(Order { caller: envelope.from, block })
+    :ask(block) => @accept(Order { caller: envelope.from, block }, now)
     :piece(piece) => @shelf.put(piece)
     :strip(_) => panic("only the display is sent strips")
   }
 }
 
-fn Node.answer(self, order: Order, edit turn: Turn) {
+fn Node.accept(edit self, order: Order, now: Tick) {
+  // A repeat that may have crossed the answer on the wire doesn't show that the answer was lost.
+  if @answered_at.get(order) is some(sent) and now <= sent + round_trip { return }
+  @orders.push_unique(order)
+}
+
+fn Node.answer(edit self, order: Order, edit turn: Turn) {
+  @answered_at[order] = turn.now
   found = @shelf.get(order.block)
   turn.send(order.caller, match order.caller {
     :node(_) => :piece(found)
@@ -95,7 +104,7 @@ fn Node.obtain(edit self, share: Share, edit turn: Turn) -> Bool {
   if @shelf.has(share.block) { return true }
   if share.owner == @id { return false }  // It's part of a duty that's still waiting.
 
-  if @requests.should_ask(share.owner, share.block) {
+  if @requests.should_ask(share.owner, share.block, turn.now) {
     turn.send(:node(share.owner), :ask(share.block))
   }
 

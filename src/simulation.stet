@@ -1,13 +1,13 @@
 // Runs the nodes, the display and the network together, a tick at a time.
 import ./display { Display }
 import ./message { Address, Envelope, Tick }
-import ./network { Network }
+import ./network { LossPercent, Network }
 import ./node { Node }
 import ./scene { Scene }
 import ./strip { Strip }
 import ./turn { Event, Turn }
 
-pub data Setup { frame: Scene, seed: Int = 1 }
+pub data Setup { frame: Scene, seed: Int = 1, loss: LossPercent = 0 }
 
 pub data Outcome { picture: Strip, last_tick: Tick, events: List<Event> }
 
@@ -17,7 +17,7 @@ fn Farm.new(setup: Setup) -> Farm {
   Farm {
     nodes: List.filled_by(setup.frame.layers, id => Node.new(setup.frame, id)),
     display: Display.new(setup.frame),
-    network: Network.new(setup.seed),
+    network: Network.new(setup.seed, setup.loss),
     events: [],
   }
 }

@@ -22,3 +22,15 @@ test "each node makes the blocks that the schedule gives it, and no others" {
       == schedule.duties(frame, id).map(block => Action.made(block))
   }
 }
+
+test "lost messages delay the picture, and don't change it" {
+  frame = small_frame(each(1, 2, 5, 8))
+  outcome = run(Setup { frame, seed: each(1..=3), loss: each(10, 50, 90) })
+  expect outcome.picture == central.assemble(frame)
+}
+
+test "a seed repeats a run, and another gives a different one" {
+  setup = Setup { frame: small_frame(7), seed: 5, loss: 30 }
+  expect run(setup) == run(setup)
+  expect run(setup).events != run(Setup { ..setup, seed: 6 }).events
+}
