@@ -1,8 +1,9 @@
-// The rules of the machine that shows the picture. It asks each node for its finished strip.
+// The rules of the machine that shows the picture. It asks each node for its finished strip. If
+// that node is missing, it asks the next one that isn't, which then stands in for it.
 import ./message { Envelope, Tick }
-import ./requests { Requests }
+import ./requests { Patience, Requests }
 import ./scene { Scene }
-import ./schedule { Share }
+import ./schedule { NodeId, Share }
 import ./span { Block }
 import ./strip { Strip }
 import ./turn { Turn }
@@ -14,28 +15,41 @@ pub type Display {
   requests: Requests,
 }
 
-pub fn Display.new(frame: Scene) -> Display {
+pub fn Display.new(frame: Scene, patience: Patience) -> Display {
   awaited = schedule.shares(frame, Block { depths: frame.depths(), region: frame.pixels() })
-  Display { frame, awaited, strips: Map(), requests: Requests.new() }
+  Display { frame, awaited, strips: Map(), requests: Requests.new(patience) }
 }
 
 pub fn Display.step(edit self, now: Tick, take inbox: List<Envelope>) -> Turn {
   var turn = Turn { now, actor: :display }
-  for envelope in take inbox { @receive(envelope) }
+  for envelope in take inbox { @receive(envelope, edit turn) }
 
   @awaited.retain(share => not @strips.has(share.block.region.start))
   for share in @awaited {
-    if @requests.should_ask(share.owner, share.block, now) {
-      turn.send(:node(share.owner), :ask(share.block))
+    match @supplier(share.owner) {
+      some(node) => @requests.pursue(node, share.block, edit turn)
+      // Some may only have been unlucky, and there's nobody else to ask.
+      none => @requests.forget()
     }
   }
 
   turn
 }
 
-fn Display.receive(edit self, take envelope: Envelope) {
+fn Display.supplier(self, owner: NodeId) -> NodeId? {
+  for offset in 0..@frame.layers {
+    node = (owner + offset) % @frame.layers
+    if not @requests.is_missing(node) { return node }
+  }
+
+  none
+}
+
+fn Display.receive(edit self, take envelope: Envelope, edit turn: Turn) {
+  if envelope.from is :node(sender) { @requests.hear_from(sender, edit turn) }
   match take envelope.message {
     :strip(found) => @strips[found.region.start] = found
+    :alive => {}
     :ask(_) | :piece(_) => panic("the display does no compositing")
   }
 }

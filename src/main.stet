@@ -2,16 +2,18 @@
 import cli
 import io
 import ./network { LossPercent }
+import ./requests { Patience, default_patience }
 import ./scene { Count, Scene }
 import ./simulation { Setup }
 
 // Simulates render nodes that combine translucent layers by swapping pieces of the picture.
 data Options {
-  nodes: Count = 6,       // how many render nodes there are, each with one layer
-  width: Count = 76,      // the picture's width in characters
-  height: Count = 24,     // the picture's height in lines
-  loss: LossPercent = 0,  // the percentage of messages that are lost
-  seed: Int = 1,          // chooses what the network does
+  nodes: Count = 6,                       // how many render nodes there are, each with one layer
+  width: Count = 76,                      // the picture's width in characters
+  height: Count = 24,                     // the picture's height in lines
+  loss: LossPercent = 0,                  // the percentage of messages that are lost
+  patience: Patience = default_patience,  // give up on a node after this many unanswered requests
+  seed: Int = 1,                          // chooses what the network does
 }
 
 Options is cli.Cli { nodes as "-n --nodes", loss as "--loss PERCENT" }
@@ -19,7 +21,13 @@ Options is cli.Cli { nodes as "-n --nodes", loss as "--loss PERCENT" }
 fn main() -> u8 {
   options = cli.read<Options>("layers") catch e { return cli.report(e) }
   frame = Scene { width: options.width, height: options.height, layers: options.nodes }
-  outcome = simulation.run(Setup { frame, seed: options.seed, loss: options.loss })
+  outcome = simulation.run(Setup {
+    frame,
+    seed: options.seed,
+    loss: options.loss,
+    patience: options.patience,
+  })
+
   io.write_stdout(outcome.picture.drawing()) catch e {
     return io.report(3, "layers: output was lost: {e}")
   }

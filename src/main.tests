@@ -14,7 +14,8 @@ test "it draws a picture of the size that's asked for" with scenarios {
 }
 
 test "wrong options are refused" with scenarios {
-  arguments = each("--nodes 0", "--width 0", "--height 65536", "--nodes many", "--loss 100")
+  arguments =
+    each("--nodes 0", "--width 0", "--height 65536", "--nodes many", "--loss 100", "--patience 0")
   with_tool(() => {
     result = run_command(arguments)
     expect result.exit_code == 2 and result.stdout == ""

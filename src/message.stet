@@ -19,6 +19,7 @@ pub type Address = node(NodeId) | display
 
 pub type Message =
   | ask(Block)    // Send me this as soon as you have it.
+  | alive         // I have nothing to send you yet, but don't give up on me.
   | piece(Piece)  // The answer to a node.
   | strip(Strip)  // The answer to the display.
 

@@ -3,9 +3,14 @@
 //
 // It makes each block that it owns, by asking the owners of the two halves for their pieces and
 // merging them. It hands over a block when it's asked, as soon as it has it.
+//
+// If an owner goes missing, the node that needed its piece stands in for it, for just those pixels.
+// It turns to the nodes that supplied the missing one, and does the same for any of them that are
+// missing too. So it takes the largest partial results that survive, and renders a layer again only
+// where there's none. The nodes never have to agree on who is missing.
 import ./message { Address, Envelope, Tick, round_trip }
 import ./piece { Piece }
-import ./requests { Requests }
+import ./requests { Patience, Requests }
 import ./scene { Scene }
 import ./schedule { NodeId, Share }
 import ./shelf { Shelf }
@@ -23,37 +28,49 @@ pub type Node {
   orders: List<Order>,  // Those that are waiting for their blocks.
   answered_at: Map<Order, Tick>,
   requests: Requests,
+  rebuilt: Set<Block>,  // Only for the record of what was reused.
 }
 
-pub fn Node.new(frame: Scene, id: NodeId) -> Node {
+pub fn Node.new(frame: Scene, id: NodeId, patience: Patience) -> Node {
   Node {
     id,
     shelf: Shelf.new(frame),
     duties: schedule.duties(frame, id),
     orders: [],
     answered_at: Map(),
-    requests: Requests.new(),
+    requests: Requests.new(patience),
+    rebuilt: Set(),
   }
 }
 
 pub fn Node.step(edit self, now: Tick, take inbox: List<Envelope>) -> Turn {
   var turn = Turn { now, actor: :node(@id) }
-  for envelope in take inbox { @receive(envelope, now) }
+  callers =
+    inbox.filter_map(envelope => if envelope.message is :ask(_) { envelope.from } else { none })
+  for envelope in take inbox { @receive(envelope, edit turn) }
 
   for block in replace(edit @duties, []) {
     if @make(block, edit turn) { turn.note(:made(block)) } else { @duties.push(block) }
   }
 
+  // An order is for a block of this node's own, unless the display wants a missing node's strip.
   for order in replace(edit @orders, []) {
-    if @shelf.has(order.block) { @answer(order, edit turn) } else { @orders.push(order) }
+    is_ready = @gather(schedule.shares(@shelf.frame, order.block), edit turn)
+    if is_ready { @answer(order, edit turn) } else { @orders.push(order) }
+  }
+
+  for caller in callers {
+    if not turn.outbox.any(envelope => envelope.to == caller) { turn.send(caller, :alive) }
   }
 
   turn
 }
 
-fn Node.receive(edit self, take envelope: Envelope, now: Tick) {
+fn Node.receive(edit self, take envelope: Envelope, edit turn: Turn) {
+  if envelope.from is :node(sender) { @requests.hear_from(sender, edit turn) }
   match take envelope.message {
-    :ask(block) => @accept(Order { caller: envelope.from, block }, now)
+    :ask(block) => @accept(Order { caller: envelope.from, block }, turn.now)
+    :alive => {}
     :piece(piece) => @shelf.put(piece)
     :strip(_) => panic("only the display is sent strips")
   }
@@ -103,10 +120,20 @@ fn Node.gather(edit self, shares: [Share], edit turn: Turn) -> Bool {
 fn Node.obtain(edit self, share: Share, edit turn: Turn) -> Bool {
   if @shelf.has(share.block) { return true }
   if share.owner == @id { return false }  // It's part of a duty that's still waiting.
+  if @requests.is_missing(share.owner) { return @stand_in(share, edit turn) }
 
-  if @requests.should_ask(share.owner, share.block, turn.now) {
-    turn.send(:node(share.owner), :ask(share.block))
+  @requests.pursue(share.owner, share.block, edit turn)
+  false
+}
+
+fn Node.stand_in(edit self, share: Share, edit turn: Turn) -> Bool {
+  if not @make(share.block, edit turn) { return false }
+
+  for input in schedule.inputs(@shelf.frame, share.block) {
+    if not @rebuilt.has(input.block) { turn.note(:reused(input)) }
   }
 
-  false
+  @rebuilt.add(share.block)
+  turn.note(:rebuilt(share))
+  true
 }

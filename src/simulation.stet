@@ -3,11 +3,17 @@ import ./display { Display }
 import ./message { Address, Envelope, Tick }
 import ./network { LossPercent, Network }
 import ./node { Node }
+import ./requests { Patience, default_patience }
 import ./scene { Scene }
 import ./strip { Strip }
 import ./turn { Event, Turn }
 
-pub data Setup { frame: Scene, seed: Int = 1, loss: LossPercent = 0 }
+pub data Setup {
+  frame: Scene,
+  seed: Int = 1,
+  loss: LossPercent = 0,
+  patience: Patience = default_patience,
+}
 
 pub data Outcome { picture: Strip, last_tick: Tick, events: List<Event> }
 
@@ -15,8 +21,8 @@ type Farm { nodes: List<Node>, display: Display, network: Network, events: List<
 
 fn Farm.new(setup: Setup) -> Farm {
   Farm {
-    nodes: List.filled_by(setup.frame.layers, id => Node.new(setup.frame, id)),
-    display: Display.new(setup.frame),
+    nodes: List.filled_by(setup.frame.layers, id => Node.new(setup.frame, id, setup.patience)),
+    display: Display.new(setup.frame, setup.patience),
     network: Network.new(setup.seed, setup.loss),
     events: [],
   }

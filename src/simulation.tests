@@ -34,3 +34,10 @@ test "a seed repeats a run, and another gives a different one" {
   expect run(setup) == run(setup)
   expect run(setup).events != run(Setup { ..setup, seed: 6 }).events
 }
+
+test "giving up on nodes that are alive doesn't change the picture" {
+  frame = small_frame(each(3, 8))
+  outcome = run(Setup { frame, seed: each(1..=5), loss: 60, patience: 1 })
+  expect outcome.events.any(event => event.action is :rebuilt(_))
+  expect outcome.picture == central.assemble(frame)
+}

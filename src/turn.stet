@@ -1,8 +1,14 @@
 // What a machine does in one tick. The rules only fill this in, and never touch the network.
 import ./message { Address, Envelope, Message, Tick }
+import ./schedule { NodeId, Share }
 import ./span { Block }
 
-pub type Action = made(Block)  // It rendered or merged a block of its own.
+pub type Action =
+  | made(Block)          // It rendered or merged a block of its own.
+  | gave_up_on(NodeId)   // It took a silent node for crashed.
+  | heard_again(NodeId)  // A node that it had given up on spoke.
+  | rebuilt(Share)       // It rendered or merged a block in place of its missing owner.
+  | reused(Share)        // It used a surviving partial result for that.
 
 pub data Event { tick: Tick, actor: Address, action: Action }
 
