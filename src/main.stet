@@ -1,6 +1,7 @@
 // The command, which reads its options, runs the simulation and prints what happened.
 import cli
 import io
+import ./crash { Crash }
 import ./network { LossPercent }
 import ./requests { Patience, default_patience }
 import ./scene { Count, Scene }
@@ -12,11 +13,16 @@ data Options {
   width: Count = 76,                      // the picture's width in characters
   height: Count = 24,                     // the picture's height in lines
   loss: LossPercent = 0,                  // the percentage of messages that are lost
+  crashes: List<Crash>,                   // crash a node at a tick (may be repeated)
   patience: Patience = default_patience,  // give up on a node after this many unanswered requests
   seed: Int = 1,                          // chooses what the network does
 }
+  where crashes.all(crash => crash.node < nodes),
+    "--crash names a node that doesn't exist (the first is 0)"
 
-Options is cli.Cli { nodes as "-n --nodes", loss as "--loss PERCENT" }
+Options is cli.Cli {
+  nodes as "-n --nodes", loss as "--loss PERCENT", crashes as "--crash NODE@TICK"
+}
 
 fn main() -> u8 {
   options = cli.read<Options>("layers") catch e { return cli.report(e) }
@@ -26,11 +32,12 @@ fn main() -> u8 {
     seed: options.seed,
     loss: options.loss,
     patience: options.patience,
+    crashes: options.crashes,
   })
 
-  io.write_stdout(outcome.picture.drawing()) catch e {
-    return io.report(3, "layers: output was lost: {e}")
-  }
+  picture =
+    outcome.picture else return io.report(1, "layers: every node crashed, so there's no picture")
+  io.write_stdout(picture.drawing()) catch e { return io.report(3, "layers: output was lost: {e}") }
 
   0
 }

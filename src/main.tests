@@ -14,10 +14,26 @@ test "it draws a picture of the size that's asked for" with scenarios {
 }
 
 test "wrong options are refused" with scenarios {
-  arguments =
-    each("--nodes 0", "--width 0", "--height 65536", "--nodes many", "--loss 100", "--patience 0")
+  arguments = each(
+    "--nodes 0",
+    "--width 0",
+    "--height 65536",
+    "--nodes many",
+    "--loss 100",
+    "--patience 0",
+    "--crash 1",
+    "--nodes 4 --crash 4@0",
+  )
   with_tool(() => {
     result = run_command(arguments)
     expect result.exit_code == 2 and result.stdout == ""
+  })
+}
+
+test "if every node crashes, it says so and draws nothing" with scenarios {
+  with_tool(() => {
+    result = run_command("--nodes 2 --crash 0@1 --crash 1@2")
+    expect result.exit_code == 1 and not result.stdout.contains("|")
+    expect result.stderr == "layers: every node crashed, so there's no picture\n"
   })
 }

@@ -1,6 +1,7 @@
 // Runs the nodes, the display and the network together, a tick at a time.
+import ./crash { Crash }
 import ./display { Display }
-import ./message { Address, Envelope, Tick }
+import ./message { Address, Envelope, Tick, max_delay }
 import ./network { LossPercent, Network }
 import ./node { Node }
 import ./requests { Patience, default_patience }
@@ -13,15 +14,29 @@ pub data Setup {
   seed: Int = 1,
   loss: LossPercent = 0,
   patience: Patience = default_patience,
+  crashes: List<Crash> = [],
+} where crashes.all(crash => crash.node < frame.layers)
+
+// There's no picture if every node crashed before it was finished.
+pub data Outcome { picture: Strip?, last_tick: Tick, events: List<Event> }
+
+type Farm {
+  nodes: List<Node?>,  // A node that has crashed is gone, with all that it held.
+  crashes: List<Crash>,
+  last_crash: Tick,
+  display: Display,
+  network: Network,
+  events: List<Event>,
 }
-
-pub data Outcome { picture: Strip, last_tick: Tick, events: List<Event> }
-
-type Farm { nodes: List<Node>, display: Display, network: Network, events: List<Event> }
 
 fn Farm.new(setup: Setup) -> Farm {
   Farm {
-    nodes: List.filled_by(setup.frame.layers, id => Node.new(setup.frame, id, setup.patience)),
+    nodes: List.filled_by(
+      setup.frame.layers,
+      id => some(Node.new(setup.frame, id, setup.patience)),
+    ),
+    crashes: setup.crashes,
+    last_crash: 0,
     display: Display.new(setup.frame, setup.patience),
     network: Network.new(setup.seed, setup.loss),
     events: [],
@@ -29,13 +44,23 @@ fn Farm.new(setup: Setup) -> Farm {
 }
 
 fn Farm.step(edit self, now: Tick) {
+  for crash in @crashes {
+    if crash.tick == now and @nodes[crash.node].take() is some(node) {
+      lost = node.shelf.blocks().size
+      @events.push(Event { tick: now, actor: :node(crash.node), action: :crashed(lost) })
+      @last_crash = now
+    }
+  }
+
   var inboxes = Map<Address, List<Envelope>>()
   for envelope in take @network.arrivals(now) {
     inboxes.get_or_insert(envelope.to, []).push(envelope)
   }
 
   for id in 0..@nodes.size {
-    @carry_out(@nodes[id].step(now, inboxes.swap_remove(:node(id)) else []))
+    edit node = @nodes[id] else continue
+    turn = node.step(now, inboxes.swap_remove(:node(id)) else [])
+    @carry_out(turn)
   }
 
   @carry_out(@display.step(now, inboxes.swap_remove(:display) else []))
@@ -46,11 +71,17 @@ fn Farm.carry_out(edit self, take turn: Turn) {
   @events.append(take turn.events)
 }
 
+// Whether every node has crashed, and their last messages have had time to arrive.
+fn Farm.is_dead(self, now: Tick) -> Bool {
+  @nodes.all(node => node is none) and now >= @last_crash + max_delay
+}
+
 pub fn run(setup: Setup) -> Outcome {
   var farm = Farm.new(setup), now: Tick = 0
   loop {
     farm.step(now)
-    if farm.display.picture() is some(picture) {
+    picture = farm.display.picture()
+    if picture is not none or farm.is_dead(now) {
       return Outcome { picture, last_tick: now, events: take farm.events }
     }
 

@@ -41,3 +41,28 @@ test "giving up on nodes that are alive doesn't change the picture" {
   expect outcome.events.any(event => event.action is :rebuilt(_))
   expect outcome.picture == central.assemble(frame)
 }
+
+test "any one node may crash at any moment" {
+  frame = small_frame(each(2, 3, 6))
+  crash = Crash { node: each(0..frame.layers), tick: each(0..16) }
+  expect run(Setup { frame, crashes: [crash] }).picture == central.assemble(frame)
+}
+
+test "one survivor is enough" {
+  frame = small_frame(7)
+  survivor = each(0..7)
+  spacing = each(0, 2, 45)
+  crashes = List
+    .filled_by(7, node => Crash { node, tick: node * spacing })
+    .filter(crash => crash.node != survivor)
+  expect run(Setup { frame, crashes, loss: 20 }).picture == central.assemble(frame)
+}
+
+test "a strip that's on its way still counts when its sender has crashed" {
+  frame = small_frame(1)
+  expect run(Setup { frame, crashes: [Crash { node: 0, tick: 0 }] }).picture is none
+
+  // The request arrives by tick 3, and is answered at once.
+  setup = Setup { frame, seed: each(1..=20), crashes: [Crash { node: 0, tick: max_delay + 1 }] }
+  expect run(setup).picture == central.assemble(frame)
+}

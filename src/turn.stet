@@ -5,6 +5,7 @@ import ./span { Block }
 
 pub type Action =
   | made(Block)          // It rendered or merged a block of its own.
+  | crashed(lost: Size)  // It stopped, and this many partial results went with it.
   | gave_up_on(NodeId)   // It took a silent node for crashed.
   | heard_again(NodeId)  // A node that it had given up on spoke.
   | rebuilt(Share)       // It rendered or merged a block in place of its missing owner.
