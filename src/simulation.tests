@@ -1,5 +1,7 @@
 import ./central
+import ./message { retry_after }
 import ./schedule
+import ./span { Block }
 import ./turn { Action }
 
 fn small_frame(layers: Int) -> Scene { Scene { width: 13, height: 7, layers } }
@@ -65,4 +67,107 @@ test "a strip that's on its way still counts when its sender has crashed" {
   // The request arrives by tick 3, and is answered at once.
   setup = Setup { frame, seed: each(1..=20), crashes: [Crash { node: 0, tick: max_delay + 1 }] }
   expect run(setup).picture == central.assemble(frame)
+}
+
+// The remaining tests watch every node's shelf from outside, to see that nothing is made twice.
+
+// Whether `held` has all the layers of `made`, for at least one of its pixels.
+fn makes_needless(held: Block, made: Block) -> Bool {
+  held.depths.start <= made.depths.start
+    and made.depths.end <= held.depths.end
+    and max(held.region.start, made.region.start) < min(held.region.end, made.region.end)
+}
+
+// Runs to the end. Each block that's rendered or merged is compared with all that the survivors
+// held when the tick began, and with what they made earlier in it.
+fn run_with_audit(setup: Setup) -> Farm {
+  var farm = Farm.new(setup), now: Tick = 0
+  while farm.display.picture() is none and not farm.is_dead(now) {
+    shelves = farm.nodes.map(slot => slot?.shelf.blocks() else [])
+    seen = farm.events.size
+    farm.step(now)
+
+    var surviving = List<Block>()
+    for id, blocks in shelves {
+      if farm.nodes[id] is not none { surviving.extend(blocks) }
+    }
+
+    for event in farm.events[seen..] {
+      made = match event.action {
+        :made(block) => block
+        :rebuilt(share) => share.block
+        else => continue
+      }
+
+      expect surviving.filter(held => makes_needless(held, made)) == []
+      surviving.push(made)
+    }
+
+    now += 1
+  }
+
+  farm
+}
+
+// With this much, no live node is given up on at the losses that are used below.
+const ample_patience = 30
+
+type FewNodes = Int where 1 <= it <= 12
+type LightLoss = Int where 0 <= it <= 30
+
+// A crash comes early in the swap, or around the time of the first, second or third recovery.
+data PlannedCrash { node: u8, wave: Wave, delay: Delay }
+type Wave = Int where 0 <= it <= 3
+type Delay = Int where 0 <= it <= 20
+
+test "whatever crashes, the picture is right and nothing that survives is made again" (
+  layers: FewNodes,
+  planned: List<PlannedCrash>,
+  loss: LightLoss,
+  seed: u16,
+) {
+  frame = small_frame(layers)
+  crashes = planned.map(plan => Crash {
+    node: plan.node % layers,
+    tick: plan.wave * ample_patience * retry_after + plan.delay,
+  })
+
+  farm = run_with_audit(Setup { frame, seed, loss, patience: ample_patience, crashes })
+  if farm.display.picture() is some(picture) {
+    expect picture == central.assemble(frame)
+  } else {
+    expect Set.of(crashes.map(crash => crash.node)).size == layers
+  }
+}
+
+test "nothing that survives is made again, whichever two of five nodes crash" {
+  frame = small_frame(5)
+  first = Crash { node: each(0..5), tick: each(0, 3, 6) }
+  second = Crash { node: each(0..5), tick: each(4, 23, 27) }
+  farm = run_with_audit(Setup { frame, patience: 2, crashes: [first, second] })
+  expect farm.display.picture() == central.assemble(frame)
+}
+
+test "a node that crashes in mid-swap has only its kept half rendered again" {
+  // By tick 3, node 3 has sent pixels 0-15 of its layer to node 2, where they survive.
+  frame = Scene { width: 8, height: 4, layers: 4 }
+  events = run(Setup { frame, seed: 1, crashes: [Crash { node: 3, tick: 4 }] }).events
+  repairs = events.filter_map(event => match event.action {
+    :rebuilt(share) => "rebuilt {share.block.depths} of {share.block.region}"
+    :reused(share) => "reused {share.block.depths} of {share.block.region} from {share.owner}"
+    else => none
+  })
+
+  expect repairs == [
+    // Node 1 needed this quarter for the second round.
+    "rebuilt 3 of 16-23",
+    "reused 2 of 16-23 from 2",
+    "rebuilt 2-3 of 16-23",
+    // Node 0 makes node 3's strip for the display.
+    "rebuilt 3 of 24-31",
+    "reused 2 of 24-31 from 2",
+    "rebuilt 2-3 of 24-31",
+    "reused 0-1 of 24-31 from 1",
+    "rebuilt 0-3 of 24-31",
+  ]
 }
