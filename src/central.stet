@@ -1,25 +1,31 @@
-// Central assembly, which the swap is compared with: one machine merges every whole layer.
+// Central assembly, which the swap is compared with: every node sends its whole layer to one
+// machine, which merges them in order. Nothing is lost, and nothing crashes.
+import ./message { Envelope }
 import ./piece { Piece }
 import ./scene { Scene }
 import ./span { Block, Span }
 import ./strip { Strip }
+import ./traffic { Traffic }
 
-fn layer(scene: Scene, depth: Size) -> Piece {
-  Piece.render(scene, Block {
-    depths: Span { start: depth, end: depth + 1 },
-    region: scene.pixels(),
-  })
+pub data Assembly { picture: Strip, traffic: Traffic }
+
+fn send_layer(frame: Scene, depth: Size, edit traffic: Traffic) -> Piece {
+  depths = Span { start: depth, end: depth + 1 }
+  layer = Piece.render(frame, Block { depths, region: frame.pixels() })
+  traffic.count(Envelope { from: :node(depth), to: :display, message: :piece(layer) })
+  layer
 }
 
-pub fn assemble(scene: Scene) -> Strip {
-  var merged = layer(scene, 0)
-  for depth in 1..scene.layers {
-    invariant merged.scene == scene
+pub fn assemble(frame: Scene) -> Assembly {
+  var traffic = Traffic.new()
+  var merged = send_layer(frame, 0, edit traffic)
+  for depth in 1..frame.layers {
+    invariant merged.scene == frame
     invariant merged.block
-      == Block { depths: Span { start: 0, end: depth }, region: scene.pixels() }
+      == Block { depths: Span { start: 0, end: depth }, region: frame.pixels() }
 
-    merged = merged.over(layer(scene, depth))
+    merged = merged.over(send_layer(frame, depth, edit traffic))
   }
 
-  Strip.finish(merged)
+  Assembly { picture: Strip.finish(merged), traffic }
 }

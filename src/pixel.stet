@@ -117,3 +117,9 @@ pub fn Pixel.shade(self) -> u8 {
   division = numerator.div_rem(blend.scale.add(blend.scale)) else panic("a scale is never 0")
   u8(division.quotient.to_u64() else panic("no pixel is brighter than white"))
 }
+
+// How long the exact numbers are, which is at most a byte for each layer that isn't empty here.
+pub fn Pixel.bytes_per_number(self) -> Int {
+  blend = @blend else return 0
+  blend.scale.bit_length().ceil_div(8)
+}

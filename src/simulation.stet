@@ -7,6 +7,7 @@ import ./node { Node }
 import ./requests { Patience, default_patience }
 import ./scene { Scene }
 import ./strip { Strip }
+import ./traffic { Traffic }
 import ./turn { Event, Turn }
 
 pub data Setup {
@@ -18,7 +19,7 @@ pub data Setup {
 } where crashes.all(crash => crash.node < frame.layers)
 
 // There's no picture if every node crashed before it was finished.
-pub data Outcome { picture: Strip?, last_tick: Tick, events: List<Event> }
+pub data Outcome { picture: Strip?, last_tick: Tick, events: List<Event>, traffic: Traffic }
 
 type Farm {
   nodes: List<Node?>,  // A node that has crashed is gone, with all that it held.
@@ -27,6 +28,7 @@ type Farm {
   display: Display,
   network: Network,
   events: List<Event>,
+  traffic: Traffic,
 }
 
 fn Farm.new(setup: Setup) -> Farm {
@@ -40,6 +42,7 @@ fn Farm.new(setup: Setup) -> Farm {
     display: Display.new(setup.frame, setup.patience),
     network: Network.new(setup.seed, setup.loss),
     events: [],
+    traffic: Traffic.new(),
   }
 }
 
@@ -67,7 +70,11 @@ fn Farm.step(edit self, now: Tick) {
 }
 
 fn Farm.carry_out(edit self, take turn: Turn) {
-  for envelope in take turn.outbox { @network.send(envelope, turn.now) }
+  for envelope in take turn.outbox {
+    @traffic.count(envelope)
+    @network.send(envelope, turn.now)
+  }
+
   @events.append(take turn.events)
 }
 
@@ -82,7 +89,12 @@ pub fn run(setup: Setup) -> Outcome {
     farm.step(now)
     picture = farm.display.picture()
     if picture is not none or farm.is_dead(now) {
-      return Outcome { picture, last_tick: now, events: take farm.events }
+      return Outcome {
+        picture,
+        last_tick: now,
+        events: take farm.events,
+        traffic: take farm.traffic,
+      }
     }
 
     now += 1

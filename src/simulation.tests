@@ -8,12 +8,12 @@ fn small_frame(layers: Int) -> Scene { Scene { width: 13, height: 7, layers } }
 
 test "any number of nodes get the single machine's picture" {
   frame = small_frame(each(1..=17))
-  expect run(Setup { frame, seed: each(1, 2) }).picture == central.assemble(frame)
+  expect run(Setup { frame, seed: each(1, 2) }).picture == central.assemble(frame).picture
 }
 
 test "there may be more nodes than pixels" {
   frame = Scene { width: each(1, 3), height: 1, layers: 7 }
-  expect run(Setup { frame }).picture == central.assemble(frame)
+  expect run(Setup { frame }).picture == central.assemble(frame).picture
 }
 
 test "each node makes the blocks that the schedule gives it, and no others" {
@@ -28,7 +28,7 @@ test "each node makes the blocks that the schedule gives it, and no others" {
 test "lost messages delay the picture, and don't change it" {
   frame = small_frame(each(1, 2, 5, 8))
   outcome = run(Setup { frame, seed: each(1..=3), loss: each(10, 50, 90) })
-  expect outcome.picture == central.assemble(frame)
+  expect outcome.picture == central.assemble(frame).picture
 }
 
 test "a seed repeats a run, and another gives a different one" {
@@ -41,13 +41,13 @@ test "giving up on nodes that are alive doesn't change the picture" {
   frame = small_frame(each(3, 8))
   outcome = run(Setup { frame, seed: each(1..=5), loss: 60, patience: 1 })
   expect outcome.events.any(event => event.action is :rebuilt(_))
-  expect outcome.picture == central.assemble(frame)
+  expect outcome.picture == central.assemble(frame).picture
 }
 
 test "any one node may crash at any moment" {
   frame = small_frame(each(2, 3, 6))
   crash = Crash { node: each(0..frame.layers), tick: each(0..16) }
-  expect run(Setup { frame, crashes: [crash] }).picture == central.assemble(frame)
+  expect run(Setup { frame, crashes: [crash] }).picture == central.assemble(frame).picture
 }
 
 test "one survivor is enough" {
@@ -57,7 +57,7 @@ test "one survivor is enough" {
   crashes = List
     .filled_by(7, node => Crash { node, tick: node * spacing })
     .filter(crash => crash.node != survivor)
-  expect run(Setup { frame, crashes, loss: 20 }).picture == central.assemble(frame)
+  expect run(Setup { frame, crashes, loss: 20 }).picture == central.assemble(frame).picture
 }
 
 test "a strip that's on its way still counts when its sender has crashed" {
@@ -66,7 +66,18 @@ test "a strip that's on its way still counts when its sender has crashed" {
 
   // The request arrives by tick 3, and is answered at once.
   setup = Setup { frame, seed: each(1..=20), crashes: [Crash { node: 0, tick: max_delay + 1 }] }
-  expect run(setup).picture == central.assemble(frame)
+  expect run(setup).picture == central.assemble(frame).picture
+}
+
+test "no result is sent twice when nothing is lost" {
+  traffic = run(Setup { frame: small_frame(each(1, 6, 17, 32)), seed: each(1..=3) }).traffic
+  expect traffic.bytes_for(:repeats) == 0
+}
+
+test "the busiest machine is sent much less than central assembly sends to its one" {
+  frame = Scene { width: 40, height: 20, layers: each(15, 16) }
+  expect 2 * run(Setup { frame }).traffic.busiest_bytes()
+    < central.assemble(frame).traffic.busiest_bytes()
 }
 
 // The remaining tests watch every node's shelf from outside, to see that nothing is made twice.
@@ -134,7 +145,7 @@ test "whatever crashes, the picture is right and nothing that survives is made a
 
   farm = run_with_audit(Setup { frame, seed, loss, patience: ample_patience, crashes })
   if farm.display.picture() is some(picture) {
-    expect picture == central.assemble(frame)
+    expect picture == central.assemble(frame).picture
   } else {
     expect Set.of(crashes.map(crash => crash.node)).size == layers
   }
@@ -145,7 +156,7 @@ test "nothing that survives is made again, whichever two of five nodes crash" {
   first = Crash { node: each(0..5), tick: each(0, 3, 6) }
   second = Crash { node: each(0..5), tick: each(4, 23, 27) }
   farm = run_with_audit(Setup { frame, patience: 2, crashes: [first, second] })
-  expect farm.display.picture() == central.assemble(frame)
+  expect farm.display.picture() == central.assemble(frame).picture
 }
 
 test "a node that crashes in mid-swap has only its kept half rendered again" {

@@ -1,0 +1,84 @@
+// Counts what would cross the wire. Messages are passed as values, and this is the size that each
+// would have in a simple format. The swap and central assembly are both measured by it.
+import ./message { Address, Envelope, Message }
+import ./piece { Piece }
+import ./span { Block }
+
+// The kind of message, its sender and the block that it's about.
+const header_bytes = 16
+
+// Empty pixels aren't sent. Each run of other pixels begins with its offset and its length.
+const run_bytes = 4
+
+fn piece_bytes(piece: Piece) -> Int {
+  var total = 0, is_in_run = false
+  for pixel in piece.pixels {
+    digits = pixel.bytes_per_number()
+    if digits > 0 {
+      if not is_in_run { total += run_bytes }
+      total += 2 * digits  // Its light, and what it lets through.
+
+      // In a merged piece it also says how long those are, which gives its scale.
+      if piece.block.depths.length() > 1 {
+        total += if digits < 128 { 1 } else { 2 }
+      }
+    }
+
+    is_in_run = digits > 0
+  }
+
+  total
+}
+
+fn bytes_of(message: Message) -> Int {
+  header_bytes + match message {
+    :ask(_) | :alive => 0
+    :piece(piece) => piece_bytes(piece)
+    :strip(strip) => strip.shades.size
+  }
+}
+
+pub table Purpose | label: Str {
+  pieces          | "partial results"
+  strips          | "finished strips"
+  repeats         | "results sent again"
+  control         | "requests and signs of life"
+}
+
+// A message counts when it's sent, whether or not it arrives.
+pub type Traffic {
+  pub readonly messages: Int = 0,
+  by_purpose: Map<Purpose, Int> = Map(),
+  by_receiver: Map<Address, Int> = Map(),
+  results_sent: Set<(Address, Address, Block)> = Set(),
+}
+
+pub fn Traffic.new() -> Traffic { Traffic {} }
+
+pub fn Traffic.count(edit self, envelope: Envelope) {
+  purpose: Purpose = match envelope.message {
+    :ask(_) | :alive => :control
+    :piece(piece) => if @record(envelope, piece.block) { :pieces } else { :repeats }
+    :strip(strip) => {
+      block = Block { depths: strip.scene.depths(), region: strip.region }
+      if @record(envelope, block) { :strips } else { :repeats }
+    }
+  }
+
+  bytes = bytes_of(envelope.message)
+  @messages += 1
+  @by_purpose.get_or_insert(purpose, 0) += bytes
+  @by_receiver.get_or_insert(envelope.to, 0) += bytes
+}
+
+// Returns false if this sender has sent the block to this receiver before.
+fn Traffic.record(edit self, envelope: Envelope, block: Block) -> Bool {
+  @results_sent.add((envelope.from, envelope.to, block))
+}
+
+pub fn Traffic.bytes_for(self, purpose: Purpose) -> Int { @by_purpose.get(purpose) else 0 }
+
+pub fn Traffic.total_bytes(self) -> Int { @by_purpose.values().sum() }
+
+// The most that was sent to any one machine, which is what limits how fast a picture can be made.
+pub fn Traffic.busiest_bytes(self) -> Int { @by_receiver.values().max() else 0 }
