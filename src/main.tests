@@ -1,5 +1,5 @@
 // These tests run the real main on a simulated machine.
-import server/scenarios { run_command }
+import server/scenarios { CommandResult, run_command }
 
 fn with_tool(body: fn()) { scenarios.run(main, autostart: false, body) }
 
@@ -35,5 +35,28 @@ test "if every node crashes, it says so and draws nothing" with scenarios {
     result = run_command("--nodes 2 --crash 0@1 --crash 1@2")
     expect result.exit_code == 1 and not result.stdout.contains("|")
     expect result.stderr == "layers: every node crashed, so there's no picture\n"
+  })
+}
+
+const one_crash_report: [u8] = embed "../test/one_crash.out"
+
+test "the whole report of a run with a crash" with scenarios {
+  with_tool(() => {
+    expect run_command("-n 3 --width 24 --height 6 --crash 1@4 --patience 2")
+      == CommandResult { stdout: one_crash_report.utf8_lossy() }
+  })
+}
+
+test "a run without faults has no recovery, and one node has no exchanges" with scenarios {
+  with_tool(() => {
+    expect not run_command("--nodes 7").stdout.contains("Recovery")
+    expect run_command("--nodes 1").stdout.contains("One node has nothing to exchange.")
+  })
+}
+
+test "the report says when a live node was given up on" with scenarios {
+  with_tool(() => {
+    result = run_command("--nodes 4 --loss 60 --patience 1")
+    expect result.exit_code == 0 and result.stdout.contains("which is in fact alive")
   })
 }
