@@ -4,6 +4,7 @@ import ./display { Display }
 import ./message { Address, Envelope, Tick, max_delay }
 import ./network { LossPercent, Network }
 import ./node { Node }
+import ./pixel { in_depth_order }
 import ./requests { Patience, default_patience }
 import ./scene { Scene }
 import ./strip { Strip }
@@ -84,8 +85,19 @@ fn Farm.is_dead(self, now: Tick) -> Bool {
 }
 
 pub fn run(setup: Setup) -> Outcome {
+  // Whatever is lost and whoever crashes, a picture that comes out is whole, and each of its pixels
+  // is what a single machine gets from taking every layer once, in depth order.
+  claim if result.picture is some(picture) {
+    picture.shades.size == setup.frame.width * setup.frame.height
+      and every i, shade in picture.shades {
+        shade == in_depth_order(setup.frame, i, 0, setup.frame.layers).shade()
+      }
+  }
+
   var farm = Farm.new(setup), now: Tick = 0
   loop {
+    invariant farm.display.frame == setup.frame
+
     farm.step(now)
     picture = farm.display.picture()
     if picture is not none or farm.is_dead(now) {
