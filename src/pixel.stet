@@ -65,6 +65,29 @@ pub proof fn adjoining_ranges_merge(scene: Scene, pixel: Int, near: Int, middle:
   }
 }
 
+// Smoke that's behind a solid object never shows: the pixel is as bright as if the layers stopped
+// at the object.
+pub proof fn solid_hides_the_rest(scene: Scene, pixel: Int, solid: Int, far: Int) {
+  require 0 <= solid < far, layer_at(scene, pixel, solid).through == 0
+
+  spec whole = in_depth_order(scene, pixel, 0, far)
+  spec visible = in_depth_order(scene, pixel, 0, solid + 1)
+  claim whole.light * visible.scale == visible.light * whole.scale
+
+  adjoining_ranges_merge(scene, pixel, 0, solid + 1, far)
+}
+
+// However many layers there are, they never add up to more than white.
+pub proof fn never_brighter_than_white(scene: Scene, pixel: Int, near: Int, far: Int) {
+  decreases far - near
+
+  spec merged = in_depth_order(scene, pixel, near, far)
+  claim merged.light >= 0 and merged.through >= 0 and merged.scale > 0
+  claim merged.light + merged.through <= merged.scale
+
+  if near < far { never_brighter_than_white(scene, pixel, near, far - 1) }
+}
+
 type Blend { light: Nat, through: Nat, scale: Nat }
 
 // Most pixels of most layers are empty, and those have no blend.
