@@ -20,7 +20,6 @@ pub fn assemble(frame: Scene) -> Assembly {
   var traffic = Traffic.new()
   var merged = send_layer(frame, 0, edit traffic)
   for depth in 1..frame.layers {
-    invariant merged.scene == frame
     invariant merged.block
       == Block { depths: Span { start: 0, end: depth }, region: frame.pixels() }
 

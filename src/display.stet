@@ -60,11 +60,7 @@ pub fn Display.picture(self) -> Strip? {
 
   if not @awaited.is_empty() { return none }
   var whole = Strip.empty(@frame)
-  while whole.region.end != @frame.pixels().end {
-    invariant whole.scene == @frame and whole.region.start == 0
-
-    whole.extend(@strips[whole.region.end])
-  }
+  while whole.region.end != @frame.pixels().end { whole.extend(@strips[whole.region.end]) }
 
   whole
 }

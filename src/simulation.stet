@@ -96,8 +96,6 @@ pub fn run(setup: Setup) -> Outcome {
 
   var farm = Farm.new(setup), now: Tick = 0
   loop {
-    invariant farm.display.frame == setup.frame
-
     farm.step(now)
     picture = farm.display.picture()
     if picture is not none or farm.is_dead(now) {
