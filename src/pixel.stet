@@ -57,6 +57,7 @@ pub proof fn adjoining_ranges_merge(scene: Scene, pixel: Int, near: Int, middle:
 
   if middle < far {
     adjoining_ranges_merge(scene, pixel, near, middle, far - 1)
+
     // The last layer can join the farther range first, or the two ranges together.
     grouping_is_free(
       in_depth_order(scene, pixel, near, middle),

@@ -4,6 +4,8 @@ import ./piece { Piece }
 import ./scene { Scene }
 import ./span { Block, Span }
 
+// Each list is in the order of its regions, and none of those is inside another. A node that stands
+// in for thousands of others has lists that are too long to scan.
 pub type Shelf { pub readonly frame: Scene, by_depths: Map<Span, List<Piece>> }
 
 pub fn Shelf.new(frame: Scene) -> Shelf { Shelf { frame, by_depths: Map() } }
@@ -12,15 +14,21 @@ pub fn Shelf.new(frame: Scene) -> Shelf { Shelf { frame, by_depths: Map() } }
 pub fn Shelf.put(edit self, take piece: Piece) {
   require piece.scene == @frame
 
-  if not @has(piece.block) { @by_depths.get_or_insert(piece.block.depths, []).push(piece) }
+  if @has(piece.block) { return }
+
+  region = piece.block.region
+  edit pieces = @by_depths.get_or_insert(piece.block.depths, [])
+  at = pieces.partition_point(held => held.block.region.start < region.start)
+  while at < pieces.size and region.contains(pieces[at].block.region) { _ = pieces.remove(at) }
+  pieces.insert(at, piece)
 }
 
 // A piece fits if it has exactly these depths, since a layer can't be taken back out of a merge.
 fn Shelf.find(self, depths: Span, pixel: Int) -> read Piece? {
   pieces = try @by_depths.get(depths)
-  pieces.first_where(piece => {
-    piece.scene == @frame and piece.block.depths == depths and piece.block.region.has(pixel)
-  })
+  piece = try pieces.get(pieces.partition_point(held => held.block.region.end <= pixel))
+  fits = piece.scene == @frame and piece.block.depths == depths and piece.block.region.has(pixel)
+  if fits { piece } else { none }
 }
 
 // Whether the pieces that are here cover a block between them.
