@@ -20,5 +20,22 @@ SPEC.md is a short brief. These are the answers that the program gives where it'
    covers it, unless that survivor was taken for crashed too.
 4. The picture is finished as long as one node survives, whatever is lost. If it can't be finished,
    the command says so and shows no picture.
-5. Any number of nodes share the effort evenly, and each pixel of a group has exactly one owner.
+5. With any number of nodes, the members of a group get even shares of the picture, and each pixel
+   has exactly one owner among them.
 6. The same options always give the same run.
+
+## Other rules
+- The scene is built in, and `--seed` only changes what the network does. The number of nodes is also
+  the number of slices, so it can shift a gray a little.
+- A message takes 1 to 3 ticks, whatever its size. Rendering and merging take no time. A request is
+  repeated every 10 ticks.
+- A node crashes before it acts at the given tick, and what it has already sent may still arrive. A
+  crash that's due after the picture is finished, or after the same node's first, doesn't happen.
+- A node that was given up on is asked again as soon as it's heard from.
+- A missing node's strip of the final picture is made by the next node that isn't missing, going
+  around from the last to node 0.
+- If every node crashes before the picture is finished, the rest of the report is still printed.
+- `--loss` stops at 99, since a run could never end at 100. Nodes, width and height stop at 65,535,
+  which keeps the arithmetic from overflowing. Memory runs out well before all three are that large.
+- Traffic counts each message that's sent, even if it's lost. The busiest machine is the one that's
+  sent the most bytes. Central assembly is always measured without faults or requests.
