@@ -1,6 +1,7 @@
 import ./scene { Scene }
 import ./span { Span }
 import ./strip { Strip }
+import ./wire
 
 // The top row of this frame begins with empty sky, and its bottom row has mist in both layers.
 const frame = Scene { width: 10, height: 20, layers: 2 }
@@ -18,6 +19,33 @@ test "an empty region costs only a header, and exact numbers grow as layers are 
   merged = layer(0, ground).over(layer(1, ground))
   expect bytes_of(:piece(merged)) == 16 + 4 + 10 * 5
   expect bytes_of(:strip(Strip.finish(merged))) == 16 + 10
+}
+
+fn merged_piece(scene: Scene, block: Block) -> Piece {
+  near = block.depths.start
+  front = Piece.render(scene, Block { ..block, depths: Span { start: near, end: near + 1 } })
+  if block.depths.length() == 1 { return front }
+  front.over(merged_piece(scene, Block {
+    ..block,
+    depths: Span { ..block.depths, start: near + 1 },
+  }))
+}
+
+test "the length of a number takes a second byte from 128 bytes on" {
+  (layers, bytes) = each((127, 1 + 2 * 127), (128, 2 + 2 * 128), (129, 2 + 2 * 129), (300, 2 + 600))
+
+  // The one pixel is in the mist, so each layer adds a byte to its numbers.
+  deep = Scene { width: 1, height: 10, layers }
+  piece = merged_piece(deep, Block { depths: deep.depths(), region: Span { start: 9, end: 10 } })
+  expect bytes_of(:piece(piece)) == 16 + 4 + bytes
+}
+
+test "a piece's size agrees with a count of its samples, through gaps and long numbers" {
+  deep = Scene { width: 9, height: 6, layers: each(7, 140) }
+  depths = Span { start: each(0, 5), end: each(6, deep.layers) }
+  region = Span { start: each(0, 17), end: each(17, 20, 54) }
+  message: Message = :piece(merged_piece(deep, Block { depths, region }))
+  expect bytes_of(message) == wire.size_of(message)
 }
 
 test "a second copy counts as a repeat, and the busiest receiver is found" {
