@@ -1,5 +1,6 @@
 import ./central
 import ./message { retry_after }
+import ./recording
 import ./schedule
 import ./span { Block }
 import ./turn { Action }
@@ -78,6 +79,16 @@ test "the busiest machine is sent much less than central assembly sends to its o
   frame = Scene { width: 40, height: 20, layers: each(15, 16) }
   expect 2 * run(Setup { frame }).traffic.busiest_bytes()
     < central.assemble(frame).traffic.busiest_bytes()
+}
+
+test "a recording is of the same run that the simulation makes" {
+  frame = small_frame(each(3, 8))
+  crashes = List.filled_by(each(0, 2, frame.layers), node => Crash { node, tick: 3 * node })
+  setup = Setup { frame, seed: each(1, 2), loss: each(0, 50), patience: 2, crashes }
+  outcome = run(setup)
+  recorded = recording.record(setup)
+  expect outcome.events == recorded.events()
+  expect outcome.picture == recorded.picture and outcome.last_tick == recorded.last_tick
 }
 
 // The remaining tests watch every node's shelf from outside, to see that nothing is made twice.
