@@ -3,6 +3,10 @@
 ## Open questions
 SPEC.md is a short brief. These are the answers that the program gives where it's silent.
 
+- **May a live node that was taken for crashed repeat its stand-in's work?** It does, and rule 3
+  allows it, which the owner should confirm. That node can't know that it was replaced, and it may be
+  the only survivor, so it has to carry on for rule 4 to hold. One such run is
+  `-n 3 --width 8 --height 4 --loss 30 --patience 2 --crash 1@4 --seed 5`.
 - **What happens to a crashed node's own layer?** Every node knows the scene, so a survivor renders
   that layer again, but only for the pixels that no surviving partial result covers.
 - **Does a crashed node come back?** No. It loses all that it held, and stays down.
@@ -17,7 +21,7 @@ SPEC.md is a short brief. These are the answers that the program gives where it'
    would have worked out.
 2. Only adjoining depth ranges are merged, with the nearer one in front.
 3. After a crash, nothing is rendered or merged again while a survivor holds a partial result that
-   covers it, unless that survivor was taken for crashed too.
+   covers it, unless that survivor, or the node that does the work, was taken for crashed too.
 4. The picture is finished as long as one node survives, whatever is lost. If it can't be finished,
    the command says so and shows no picture.
 5. With any number of nodes, the members of a group get even shares of the picture, and each pixel

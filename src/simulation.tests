@@ -1,8 +1,8 @@
+import ./audit
 import ./central
 import ./message { retry_after }
 import ./recording
 import ./schedule
-import ./span { Block }
 import ./turn { Action }
 
 fn small_frame(layers: Int) -> Scene { Scene { width: 13, height: 7, layers } }
@@ -91,44 +91,19 @@ test "a recording is of the same run that the simulation makes" {
   expect outcome.picture == recorded.picture and outcome.last_tick == recorded.last_tick
 }
 
-// The remaining tests watch every node's shelf from outside, to see that nothing is made twice.
-
-// Whether `held` has all the layers of `made`, for at least one of its pixels.
-fn makes_needless(held: Block, made: Block) -> Bool {
-  held.depths.start <= made.depths.start
-    and made.depths.end <= held.depths.end
-    and max(held.region.start, made.region.start) < min(held.region.end, made.region.end)
-}
-
-// Runs to the end. Each block that's rendered or merged is compared with all that the survivors
-// held when the tick began, and with what they made earlier in it.
-fn run_with_audit(setup: Setup) -> Farm {
-  var farm = Farm.new(setup), now: Tick = 0
-  while farm.display.picture() is none and not farm.is_dead(now) {
-    shelves = farm.nodes.map(slot => slot?.shelf.blocks() else [])
-    seen = farm.events.size
-    farm.step(now)
-
-    var surviving = List<Block>()
-    for id, blocks in shelves {
-      if farm.nodes[id] is not none { surviving.extend(blocks) }
-    }
-
-    for event in farm.events[seen..] {
-      made = match event.action {
-        :made(block) => block
-        :rebuilt(share) => share.block
-        else => continue
-      }
-
-      expect surviving.filter(held => makes_needless(held, made)) == []
-      surviving.push(made)
-    }
-
-    now += 1
+// Runs to the end, checks the picture, and lists the work that was done while a survivor held a
+// result that covers it.
+fn audited(setup: Setup) -> List<audit.Repeat> {
+  recorded = recording.record(setup)
+  outcome = run(setup)
+  if outcome.picture is some(picture) {
+    expect picture == central.assemble(setup.frame).picture
+  } else {
+    expect Set.of(setup.crashes.map(crash => crash.node)).size == setup.frame.layers
   }
 
-  farm
+  expect recorded.events() == outcome.events
+  audit.repeated_work(recorded)
 }
 
 // With this much, no live node is given up on at the losses that are used below.
@@ -154,20 +129,58 @@ test "whatever crashes, the picture is right and nothing that survives is made a
     tick: plan.wave * ample_patience * retry_after + plan.delay,
   })
 
-  farm = run_with_audit(Setup { frame, seed, loss, patience: ample_patience, crashes })
-  if farm.display.picture() is some(picture) {
-    expect picture == central.assemble(frame).picture
-  } else {
-    expect Set.of(crashes.map(crash => crash.node)).size == layers
-  }
+  expect audited(Setup { frame, seed, loss, patience: ample_patience, crashes }) == []
 }
 
 test "nothing that survives is made again, whichever two of five nodes crash" {
   frame = small_frame(5)
   first = Crash { node: each(0..5), tick: each(0, 3, 6) }
   second = Crash { node: each(0..5), tick: each(4, 23, 27) }
-  farm = run_with_audit(Setup { frame, patience: 2, crashes: [first, second] })
-  expect farm.display.picture() == central.assemble(frame).picture
+  expect audited(Setup { frame, patience: 2, crashes: [first, second] }) == []
+}
+
+test "nothing that survives is made again on a large farm, whether few nodes crash or most" {
+  frame = Scene { width: each(5, 31), height: 7, layers: each(37, 100, 257) }
+  victims_in_ten = each(1, 5, 9)
+
+  // With nothing lost, a live node always answers in time. The crashes go on through the recovery.
+  crashes = List
+    .filled_by(frame.layers, node => Crash { node, tick: node * 13 % 71 })
+    .filter(crash => crash.node * 7 % 10 < victims_in_ten)
+  expect audited(Setup { frame, patience: 1, crashes }) == []
+}
+
+type ManyNodes = Int where 1 <= it <= 40
+type HeavyLoss = Int where 0 <= it <= 70
+type ShortPatience = Int where 1 <= it <= 3
+type NarrowWidth = Int where 1 <= it <= 20
+
+test "when live nodes are taken for crashed, work is only repeated if it involves one of them" (
+  layers: ManyNodes,
+  width: NarrowWidth,
+  planned: List<PlannedCrash>,
+  loss: HeavyLoss,
+  patience: ShortPatience,
+  seed: u16,
+) {
+  crashes = planned.map(plan => Crash {
+    node: plan.node % layers,
+    tick: plan.wave * patience * retry_after + plan.delay,
+  })
+
+  setup = Setup { frame: Scene { width, height: 3, layers }, seed, loss, patience, crashes }
+  for repeat in audited(setup) {
+    expect repeat.was_maker_given_up_on or repeat.was_holder_given_up_on
+  }
+}
+
+test "a node that was taken for crashed carries on, even where its stand-in got there first" {
+  // Node 2 is standing in for node 1 when the display gives up on it too, and turns to node 0.
+  frame = Scene { width: 8, height: 4, layers: 3 }
+  setup = Setup { frame, seed: 5, loss: 30, patience: 2, crashes: [Crash { node: 1, tick: 4 }] }
+  repeats = audited(setup)
+  expect repeats.map(repeat => (repeat.maker, repeat.holder)) == [(2, 0), (2, 0), (2, 0)]
+  expect repeats.all(repeat => repeat.was_maker_given_up_on and not repeat.was_holder_given_up_on)
 }
 
 test "a node that crashes in mid-swap has only its kept half rendered again" {
