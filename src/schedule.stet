@@ -5,6 +5,8 @@
 // member, and a region may come from two nodes of a half.
 //
 // Every node works the schedule out for itself, and crashes don't change it.
+part proofs/schedule
+
 import ./scene { Scene }
 import ./span { Block, Span }
 
@@ -16,6 +18,9 @@ pub data Share { owner: NodeId, block: Block }
 // The nearer half, which has any extra member, and the farther half.
 pub fn halves(group: Span) -> (Span, Span) {
   require group.length() >= 2
+  claim result.0.start == group.start and result.1.end == group.end
+  claim result.0.end == result.1.start
+  claim 0 <= result.0.length() - result.1.length() <= 1
 
   middle = group.end - group.length() / 2
   (Span { start: group.start, end: middle }, Span { start: middle, end: group.end })
@@ -26,15 +31,100 @@ pub fn round_of(group: Span) -> Int {
   if group.length() < 2 { 0 } else { round_of(halves(group).0) + 1 }
 }
 
+// Whether halving `whole` again and again leads to `group`.
+pub spec fn is_group_of(whole: Span, group: Span) -> Bool {
+  decreases whole.length()
+  claim if result { whole.contains(group) }
+
+  if group == whole { return true }
+  if whole.length() < 2 { return false }
+  (near, far) = halves(whole)
+  is_group_of(near, group) or is_group_of(far, group)
+}
+
+// Which of its group's regions a member has, counting from the start of the picture.
+pub spec fn slot_of_member(group: Span, node: Int) -> Int {
+  decreases group.length()
+  claim result >= 0
+  claim if group.length() > 0 { result < group.length() }
+
+  if group.length() < 2 { return 0 }
+  (near, far) = halves(group)
+  if node < near.end { 2 * slot_of_member(near, node) } else { 2 * slot_of_member(far, node) + 1 }
+}
+
+// Where the picture is cut before a slot.
+pub spec fn cut(frame: Scene, group: Span, slot: Int) -> Int {
+  if group.length() == 0 { 0 } else { frame.width * frame.height * slot / group.length() }
+}
+
+// A member owns the pixels from `first_owned` up to `end_of_owned`, through its group's depths.
+pub spec fn first_owned(frame: Scene, group: Span, node: Int) -> Int {
+  cut(frame, group, slot_of_member(group, node))
+}
+
+pub spec fn end_of_owned(frame: Scene, group: Span, node: Int) -> Int {
+  cut(frame, group, slot_of_member(group, node) + 1)
+}
+
+pub spec fn owns_pixel(frame: Scene, group: Span, node: Int, pixel: Int) -> Bool {
+  group.start <= node < group.end
+    and first_owned(frame, group, node) <= pixel < end_of_owned(frame, group, node)
+}
+
+// The block has pixels, and they're all the node's.
+pub spec fn owns(frame: Scene, node: Int, block: Block) -> Bool {
+  block.region.start < block.region.end
+    and owns_pixel(frame, block.depths, node, block.region.start)
+    and owns_pixel(frame, block.depths, node, block.region.end - 1)
+}
+
+// Each pixel of the picture has exactly one owner in each group, whatever their sizes.
+pub proof fn one_owner(frame: Scene, group: Span, pixel: Size) {
+  require group.length() > 0, pixel < frame.width * frame.height
+  claim any node in group.start..group.end { owns_pixel(frame, group, node, pixel) }
+  claim every a in group.start..group.end {
+    every b in group.start..group.end {
+      if owns_pixel(frame, group, a, pixel) and owns_pixel(frame, group, b, pixel) { a == b }
+    }
+  }
+
+  spec slot = ((pixel + 1) * group.length() - 1) / (frame.width * frame.height)
+  slot_holds_pixel(frame, group, pixel, slot)
+  prove owns_pixel(frame, group, member_in_slot(group, slot), pixel)
+  prove every a in group.start..group.end {
+    if owns_pixel(frame, group, a, pixel) { a == member_in_slot(group, slot) }
+  } by {
+    slot_leads_to_member(group, a)
+    cuts_rise(frame, group, slot_of_member(group, a) + 1, slot)
+    cuts_rise(frame, group, slot + 1, slot_of_member(group, a))
+  }
+}
+
+// A member's region is inside the picture, and is less than a pixel from an even share of it.
+pub proof fn shares_are_even(frame: Scene, group: Span, node: NodeId) {
+  require group.has(node)
+
+  spec (first, end) = (first_owned(frame, group, node), end_of_owned(frame, group, node))
+  claim 0 <= first <= end <= frame.width * frame.height
+  claim -group.length()
+    < (end - first) * group.length() - frame.width * frame.height
+    < group.length()
+}
+
 // A group's regions are dealt to its two halves in turn. That keeps each member near the region
 // that it had in the round before, so that it already holds most of one half's pixels.
 fn owner_of_slot(group: Span, slot: Size) -> NodeId {
+  claim if slot < group.length() { group.has(result) and slot_of_member(group, result) == slot }
+
   if group.length() < 2 { return group.start }
   (near, far) = halves(group)
   owner_of_slot(if slot % 2 == 0 { near } else { far }, slot / 2)
 }
 
 fn slot_start(frame: Scene, group: Span, slot: Size) -> Size {
+  claim result == cut(frame, group, slot)
+
   frame.pixels().end * slot / group.length()
 }
 
@@ -42,14 +132,39 @@ fn slot_of_pixel(frame: Scene, group: Span, pixel: Size) -> Size {
   ((pixel + 1) * group.length() - 1) / frame.pixels().end
 }
 
+// The regions follow each other from `start` to `end`, with no gap and no overlap.
+pub spec fn divides(parts: [Share], start: Int, end: Int) -> Bool {
+  if parts.size == 0 { return start == end }
+  parts[0].block.region.start == start
+    and parts[parts.size - 1].block.region.end == end
+    and every i in 1..parts.size { parts[i - 1].block.region.end == parts[i].block.region.start }
+}
+
 // Divides a block of a group's depths among its owners, in the order of their regions.
 pub fn shares(frame: Scene, block: Block) -> List<Share> {
-  require frame.pixels().contains(block.region)
+  require frame.pixels().contains(block.region), block.depths.length() > 0
+
+  // Each pixel of the block is expected once, and from its owner.
+  claim divides(result, block.region.start, block.region.end)
+  claim every share in result {
+    share.block.depths == block.depths
+      and block.region.contains(share.block.region)
+      and owns(frame, share.owner, share.block)
+  }
 
   group = block.depths
   var found = List<Share>(), start = block.region.start
   while start < block.region.end {
+    invariant block.region.start <= start <= block.region.end
+    invariant divides(found, block.region.start, start)
+    invariant every share in found {
+      share.block.depths == group
+        and block.region.contains(share.block.region)
+        and owns(frame, share.owner, share.block)
+    }
+
     slot = slot_of_pixel(frame, group, start)
+    proof slot_holds_pixel(frame, group, start, slot)
     end = min(slot_start(frame, group, slot + 1), block.region.end)
     region = Span { start, end }
     found.push(Share { owner: owner_of_slot(group, slot), block: Block { depths: group, region } })

@@ -1,0 +1,36 @@
+// The lemmas behind the schedule's claims.
+part of schedule
+
+// It undoes `slot_of_member`.
+spec fn member_in_slot(group: Span, slot: Int) -> Int {
+  decreases group.length()
+  claim if 0 <= slot < group.length() {
+    group.start <= result < group.end and slot_of_member(group, result) == slot
+  }
+
+  if group.length() < 2 { return group.start }
+  (near, far) = halves(group)
+  if slot % 2 == 0 { member_in_slot(near, slot / 2) } else { member_in_slot(far, slot / 2) }
+}
+
+proof fn slot_leads_to_member(group: Span, node: Int) {
+  require group.start <= node < group.end
+  decreases group.length()
+  claim member_in_slot(group, slot_of_member(group, node)) == node
+
+  if group.length() >= 2 {
+    (near, far) = halves(group)
+    if node < near.end { slot_leads_to_member(near, node) } else { slot_leads_to_member(far, node) }
+  }
+}
+
+proof fn cuts_rise(frame: Scene, group: Span, earlier: Int, later: Int) {
+  claim if 0 <= earlier <= later { cut(frame, group, earlier) <= cut(frame, group, later) }
+}
+
+proof fn slot_holds_pixel(frame: Scene, group: Span, pixel: Int, slot: Int) {
+  require group.length() > 0, 0 <= pixel < frame.width * frame.height
+  require slot == ((pixel + 1) * group.length() - 1) / (frame.width * frame.height)
+  claim 0 <= slot < group.length()
+  claim cut(frame, group, slot) <= pixel < cut(frame, group, slot + 1)
+}
