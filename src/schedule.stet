@@ -31,6 +31,10 @@ pub fn round_of(group: Span) -> Int {
   if group.length() < 2 { 0 } else { round_of(halves(group).0) + 1 }
 }
 
+pub spec fn is_half_of(group: Span, half: Span) -> Bool {
+  group.length() >= 2 and (half == halves(group).0 or half == halves(group).1)
+}
+
 // Whether halving `whole` again and again leads to `group`.
 pub spec fn is_group_of(whole: Span, group: Span) -> Bool {
   decreases whole.length()
@@ -174,19 +178,66 @@ pub fn shares(frame: Scene, block: Block) -> List<Share> {
   found
 }
 
+// Whether the node is in one of the schedule's groups, and owns any pixels there.
+pub spec fn has_duty_in(frame: Scene, node: NodeId, group: Span) -> Bool {
+  is_group_of(frame.depths(), group)
+    and group.has(node)
+    and first_owned(frame, group, node) < end_of_owned(frame, group, node)
+}
+
+// Whether the block is all that the node owns in such a group.
+pub spec fn is_duty(frame: Scene, node: NodeId, block: Block) -> Bool {
+  has_duty_in(frame, node, block.depths)
+    and block.region.start == first_owned(frame, block.depths, node)
+    and block.region.end == end_of_owned(frame, block.depths, node)
+}
+
 // The blocks that a node owns, from its own layer to its strip of the finished picture. A group
 // that has more members than there are pixels has nothing for some of them.
 pub fn duties(frame: Scene, node: NodeId) -> List<Block> {
   require frame.depths().has(node)
 
+  // A node takes on all that it owns and nothing else, in one block for each of its groups.
+  claim every block in result { is_duty(frame, node, block) }
+  claim every group: Span {
+    if has_duty_in(frame, node, group) {
+      any block in result { block.depths == group }
+    }
+  }
+
+  claim every i in 1..result.size { result[i - 1].depths.length() < result[i].depths.length() }
+
   var groups: List<Span> = [frame.depths()]
   while groups[0].length() >= 2 {
+    invariant groups.size > 0
+    invariant every group in groups { group.has(node) and is_group_of(frame.depths(), group) }
+    invariant every i in 1..groups.size { is_half_of(groups[i], groups[i - 1]) }
+    invariant every group: Span {
+      if is_group_of(frame.depths(), group) and group.has(node) {
+        groups.has(group) or is_group_of(groups[0], group)
+      }
+    }
+
     (near, far) = halves(groups[0])
+    proof halves_are_groups(frame.depths(), groups[0])
     groups.insert(0, if near.has(node) { near } else { far })
   }
 
   var blocks = List<Block>(), slot = 0
   for i, group in groups {
+    invariant slot == if i == 0 { 0 } else { slot_of_member(groups[i - 1], node) }
+    invariant every block in blocks { is_duty(frame, node, block) }
+    invariant every block in blocks { i > 0 and block.depths.length() <= groups[i - 1].length() }
+    invariant every j in 1..blocks.size {
+      blocks[j - 1].depths.length() < blocks[j].depths.length()
+    }
+
+    invariant every done in groups[..i] {
+      if has_duty_in(frame, node, done) {
+        any block in blocks { block.depths == done }
+      }
+    }
+
     if i > 0 {
       slot = 2 * slot + (if groups[i - 1].start == group.start { 0 } else { 1 })
     }
@@ -200,6 +251,12 @@ pub fn duties(frame: Scene, node: NodeId) -> List<Block> {
 
 // The shares that have to be merged to make a block: the nearer half's, and then the farther's.
 pub fn inputs(frame: Scene, block: Block) -> List<Share> {
+  claim every share in result {
+    is_half_of(block.depths, share.block.depths)
+      and block.region.contains(share.block.region)
+      and owns(frame, share.owner, share.block)
+  }
+
   if block.depths.length() < 2 { return [] }
   (near, far) = halves(block.depths)
   shares(frame, Block { ..block, depths: near }) + shares(frame, Block { ..block, depths: far })

@@ -34,3 +34,18 @@ proof fn slot_holds_pixel(frame: Scene, group: Span, pixel: Int, slot: Int) {
   claim 0 <= slot < group.length()
   claim cut(frame, group, slot) <= pixel < cut(frame, group, slot + 1)
 }
+
+proof fn halves_are_groups(whole: Span, group: Span) {
+  require is_group_of(whole, group), group.length() >= 2
+  decreases whole.length()
+  claim is_group_of(whole, halves(group).0) and is_group_of(whole, halves(group).1)
+
+  if group != whole {
+    (near, far) = halves(whole)
+    if is_group_of(near, group) {
+      halves_are_groups(near, group)
+    } else {
+      halves_are_groups(far, group)
+    }
+  }
+}
