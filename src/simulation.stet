@@ -31,6 +31,14 @@ type Farm {
   events: List<Event>,
   traffic: Traffic,
 }
+  // A node is only gone if it was due to crash.
+  claim every id, node in @nodes {
+    if node is none { crashes_by(@crashes, id, @last_crash) }
+  }
+
+spec fn crashes_by(crashes: [Crash], node: Int, tick: Int) -> Bool {
+  any crash in crashes { crash.node == node and crash.tick <= tick }
+}
 
 fn Farm.new(setup: Setup) -> Farm {
   Farm {
@@ -48,6 +56,9 @@ fn Farm.new(setup: Setup) -> Farm {
 }
 
 fn Farm.step(edit self, now: Tick) {
+  proved require @last_crash <= now
+  claim @last_crash <= now and @crashes == old @crashes and @nodes.size == old @nodes.size
+
   for crash in @crashes {
     if crash.tick == now and @nodes[crash.node].take() is some(node) {
       lost = node.shelf.blocks().size
@@ -94,8 +105,19 @@ pub fn run(setup: Setup) -> Outcome {
       }
   }
 
+  // A run only ends without a picture if every node has crashed, and their last messages have had
+  // time to arrive. That a run does end is only tested.
+  claim if result.picture is none {
+    every node in 0..setup.frame.layers {
+      crashes_by(setup.crashes, node, result.last_tick - max_delay)
+    }
+  }
+
   var farm = Farm.new(setup), now: Tick = 0
   loop {
+    invariant farm.last_crash <= now and farm.crashes == setup.crashes
+    invariant farm.nodes.size == setup.frame.layers
+
     farm.step(now)
     picture = farm.display.picture()
     if picture is not none or farm.is_dead(now) {
