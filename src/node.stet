@@ -16,7 +16,7 @@ import ./schedule { NodeId, Share }
 import ./shelf { Shelf }
 import ./span { Block }
 import ./strip { Strip }
-import ./turn { Turn }
+import ./turn { Event, Turn }
 
 // A request from another machine.
 data Order { caller: Address, block: Block }
@@ -30,6 +30,8 @@ pub type Node {
   requests: Requests,
   rebuilt: Set<Block>,  // Only for the record of what was reused.
 }
+  // A node never throws a result away.
+  claim every method { @shelf.has_all_of(old @shelf) }
 
 pub fn Node.new(frame: Scene, id: NodeId, patience: Patience) -> Node {
   Node {
@@ -44,13 +46,22 @@ pub fn Node.new(frame: Scene, id: NodeId, patience: Patience) -> Node {
 }
 
 pub fn Node.step(edit self, now: Tick, take inbox: List<Envelope>) -> Turn {
+  // It keeps each piece that it's sent.
+  claim every envelope in inbox {
+    if envelope.message is :piece(piece) { @shelf.covers(piece.block) }
+  }
+
+  claim never uses Piece.render except [Node.make]
+  claim never uses Piece.over except [Node.make]
+
   var turn = Turn { now, actor: :node(@id) }
   callers =
     inbox.filter_map(envelope => if envelope.message is :ask(_) { envelope.from } else { none })
   for envelope in take inbox { @receive(envelope, edit turn) }
 
   for block in replace(edit @duties, []) {
-    if @make(block, edit turn) { turn.note(:made(block)) } else { @duties.push(block) }
+    is_ready = @gather(schedule.inputs(@shelf.frame, block), edit turn)
+    if is_ready { @make(@id, block, edit turn) } else { @duties.push(block) }
   }
 
   // An order is for a block of this node's own, unless the display wants a missing node's strip.
@@ -91,20 +102,37 @@ fn Node.answer(edit self, order: Order, edit turn: Turn) {
   })
 }
 
-// Renders or merges a block onto the shelf. Returns false if it has to wait for an input.
-fn Node.make(edit self, block: Block, edit turn: Turn) -> Bool {
-  if block.depths.length() < 2 {
-    @shelf.put(Piece.render(@shelf.frame, block))
-    return true
+// Renders a block, or merges it from the inputs on the shelf. A node does no other compositing.
+fn Node.make(edit self, owner: NodeId, block: Block, edit turn: Turn) {
+  // It does one piece of work, which it keeps and notes. So the events leave no work out.
+  claim Piece.render.calls.size + Piece.over.calls.size == 1
+  claim before Piece.render(_, rendered) { rendered == block }
+  claim before Piece.over(front, back) {
+    front.block.region == block.region
+      and front.block.depths.start == block.depths.start
+      and back.block.depths.end == block.depths.end
   }
 
-  if not @gather(schedule.inputs(@shelf.frame, block), edit turn) { return false }
+  claim @shelf.covers(block)
+  claim turn.events
+    == old turn.events + [
+      Event {
+        tick: turn.now,
+        actor: turn.actor,
+        action: if owner == @id { :made(block) } else { :rebuilt(Share { owner, block }) },
+      },
+    ]
 
-  (near, far) = schedule.halves(block.depths)
-  front = @shelf.get(Block { ..block, depths: near })
-  back = @shelf.get(Block { ..block, depths: far })
-  @shelf.put(front.over(back))
-  true
+  if block.depths.length() < 2 {
+    @shelf.put(Piece.render(@shelf.frame, block))
+  } else {
+    (near, far) = schedule.halves(block.depths)
+    front = @shelf.get(Block { ..block, depths: near })
+    back = @shelf.get(Block { ..block, depths: far })
+    @shelf.put(front.over(back))
+  }
+
+  turn.note(if owner == @id { :made(block) } else { :rebuilt(Share { owner, block }) })
 }
 
 // Works toward all of the shares at once. Returns true when they're all on the shelf.
@@ -127,13 +155,14 @@ fn Node.obtain(edit self, share: Share, edit turn: Turn) -> Bool {
 }
 
 fn Node.stand_in(edit self, share: Share, edit turn: Turn) -> Bool {
-  if not @make(share.block, edit turn) { return false }
+  inputs = schedule.inputs(@shelf.frame, share.block)
+  if not @gather(inputs, edit turn) { return false }
 
-  for input in schedule.inputs(@shelf.frame, share.block) {
+  for input in inputs {
     if not @rebuilt.has(input.block) { turn.note(:reused(input)) }
   }
 
   @rebuilt.add(share.block)
-  turn.note(:rebuilt(share))
+  @make(share.owner, share.block, edit turn)
   true
 }

@@ -37,6 +37,14 @@ pub spec fn Shelf.covers(self, block: Block) -> Bool {
   every pixel in block.region.start..block.region.end { @holds(block.depths, pixel) }
 }
 
+pub spec fn Shelf.has_all_of(self, earlier: Shelf) -> Bool {
+  @frame == earlier.frame and every depths: Span {
+    every pixel: Size {
+      if earlier.holds(depths, pixel) { @holds(depths, pixel) }
+    }
+  }
+}
+
 pub fn Shelf.new(frame: Scene) -> Shelf { Shelf { frame, by_depths: Map() } }
 
 // A second copy of something that's already here is dropped.
