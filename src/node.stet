@@ -10,11 +10,12 @@
 // where there's none. The nodes never have to agree on who is missing.
 import ./message { Address, Envelope, Tick, round_trip }
 import ./piece { Piece }
+import ./recovery { View, inputs_may_be_sought, share_stays_allowed }
 import ./requests { Patience, Requests }
 import ./scene { Scene }
-import ./schedule { NodeId, Share }
+import ./schedule { NodeId, Share, is_duty, owns }
 import ./shelf { Shelf }
-import ./span { Block }
+import ./span { Block, Span }
 import ./strip { Strip }
 import ./turn { Event, Turn }
 
@@ -32,6 +33,11 @@ pub type Node {
 }
   // A node never throws a result away.
   claim every method { @shelf.has_all_of(old @shelf) }
+  claim every block in @duties { is_duty(@shelf.frame, @id, block) }
+
+spec fn Node.view(self) -> View {
+  View { frame: @shelf.frame, node: @id, missing: @requests.missing }
+}
 
 pub fn Node.new(frame: Scene, id: NodeId, patience: Patience) -> Node {
   Node {
@@ -58,15 +64,25 @@ pub fn Node.step(edit self, now: Tick, take inbox: List<Envelope>) -> Turn {
   callers =
     inbox.filter_map(envelope => if envelope.message is :ask(_) { envelope.from } else { none })
   for envelope in take inbox { @receive(envelope, edit turn) }
+  prove every envelope in old inbox {
+    if envelope.message is :piece(piece) { @shelf.covers(piece.block) }
+  }
 
   for block in replace(edit @duties, []) {
-    is_ready = @gather(schedule.inputs(@shelf.frame, block), edit turn)
+    inputs = schedule.inputs(@shelf.frame, block)
+    proof inputs_may_be_sought(@view(), block, inputs)
+    is_ready = @gather(inputs, edit turn)
     if is_ready { @make(@id, block, edit turn) } else { @duties.push(block) }
   }
 
   // An order is for a block of this node's own, unless the display wants a missing node's strip.
   for order in replace(edit @orders, []) {
-    is_ready = @gather(schedule.shares(@shelf.frame, order.block), edit turn)
+    is_ready = if order.block.depths == @shelf.frame.depths() {
+      @gather(schedule.shares(@shelf.frame, order.block), edit turn)
+    } else {
+      @shelf.has(order.block)
+    }
+
     if is_ready { @answer(order, edit turn) } else { @orders.push(order) }
   }
 
@@ -104,6 +120,13 @@ fn Node.answer(edit self, order: Order, edit turn: Turn) {
 
 // Renders a block, or merges it from the inputs on the shelf. A node does no other compositing.
 fn Node.make(edit self, owner: NodeId, block: Block, edit turn: Turn) {
+  // It only makes another's block if it hasn't got it, and has given up on every node that could
+  // hand it over, alone or as part of a larger result.
+  proved require owns(@shelf.frame, owner, block) and @view().may_make(block)
+  proved require owner == @id or not @shelf.covers(block)
+  claim @view() == old @view()
+  claim @shelf.is_same_beyond(old @shelf, block.depths.length())
+
   // It does one piece of work, which it keeps and notes. So the events leave no work out.
   claim Piece.render.calls.size + Piece.over.calls.size == 1
   claim before Piece.render(_, rendered) { rendered == block }
@@ -137,8 +160,24 @@ fn Node.make(edit self, owner: NodeId, block: Block, edit turn: Turn) {
 
 // Works toward all of the shares at once. Returns true when they're all on the shelf.
 fn Node.gather(edit self, shares: [Share], edit turn: Turn) -> Bool {
+  proved require every share in shares { @view().may_seek(share) }
+  claim @view().extends(old @view())
+  claim every limit: Size {
+    if every share in shares { share.block.depths.length() <= limit } {
+      @shelf.is_same_beyond(old @shelf, limit)
+    }
+  }
+
   var has_all = true
   for share in shares {
+    invariant @view().extends(old @view()) and @shelf.has_all_of(old @shelf)
+    invariant every limit: Size {
+      if every each in shares { each.block.depths.length() <= limit } {
+        @shelf.is_same_beyond(old @shelf, limit)
+      }
+    }
+
+    proof share_stays_allowed(old @view(), @view(), share)
     if not @obtain(share, edit turn) { has_all = false }
   }
 
@@ -146,6 +185,10 @@ fn Node.gather(edit self, shares: [Share], edit turn: Turn) -> Bool {
 }
 
 fn Node.obtain(edit self, share: Share, edit turn: Turn) -> Bool {
+  proved require @view().may_seek(share)
+  claim @view().extends(old @view())
+  claim @shelf.is_same_beyond(old @shelf, share.block.depths.length())
+
   if @shelf.has(share.block) { return true }
   if share.owner == @id { return false }  // It's part of a duty that's still waiting.
   if @requests.is_missing(share.owner) { return @stand_in(share, edit turn) }
@@ -155,8 +198,17 @@ fn Node.obtain(edit self, share: Share, edit turn: Turn) -> Bool {
 }
 
 fn Node.stand_in(edit self, share: Share, edit turn: Turn) -> Bool {
+  proved require @view().may_seek(share) and @requests.is_missing(share.owner)
+  proved require not @shelf.covers(share.block)
+  claim @view().extends(old @view())
+  claim @shelf.is_same_beyond(old @shelf, share.block.depths.length())
+
   inputs = schedule.inputs(@shelf.frame, share.block)
+  proof inputs_may_be_sought(@view(), share.block, inputs)
   if not @gather(inputs, edit turn) { return false }
+  proof share_stays_allowed(old @view(), @view(), share)
+  prove @shelf.is_same_beyond(old @shelf, share.block.depths.length() - 1)
+  prove not @shelf.covers(share.block)
 
   for input in inputs {
     if not @rebuilt.has(input.block) { turn.note(:reused(input)) }

@@ -17,7 +17,7 @@ pub type Requests {
   patience: Patience,
   attempts: Map<(NodeId, Block), Attempt>,
   heard_at: Map<NodeId, Tick>,
-  missing: Set<NodeId>,
+  pub readonly missing: Set<NodeId>,
 }
 
 pub fn Requests.new(patience: Patience) -> Requests {

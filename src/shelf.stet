@@ -45,6 +45,15 @@ pub spec fn Shelf.has_all_of(self, earlier: Shelf) -> Bool {
   }
 }
 
+// Whether it has the same results of more than this many layers.
+pub spec fn Shelf.is_same_beyond(self, earlier: Shelf, layers: Int) -> Bool {
+  every depths: Span {
+    every pixel: Size {
+      if depths.length() > layers { @holds(depths, pixel) == earlier.holds(depths, pixel) }
+    }
+  }
+}
+
 pub fn Shelf.new(frame: Scene) -> Shelf { Shelf { frame, by_depths: Map() } }
 
 // A second copy of something that's already here is dropped.
