@@ -39,6 +39,12 @@ spec fn Node.view(self) -> View {
   View { frame: @shelf.frame, node: @id, missing: @requests.missing }
 }
 
+spec fn Node.has_halves_of(self, block: Block) -> Bool {
+  if block.depths.length() < 2 { return true }
+  (near, far) = schedule.halves(block.depths)
+  @shelf.covers(Block { ..block, depths: near }) and @shelf.covers(Block { ..block, depths: far })
+}
+
 pub fn Node.new(frame: Scene, id: NodeId, patience: Patience) -> Node {
   Node {
     id,
@@ -110,6 +116,8 @@ fn Node.accept(edit self, order: Order, now: Tick) {
 }
 
 fn Node.answer(edit self, order: Order, edit turn: Turn) {
+  proved require @shelf.covers(order.block)
+
   @answered_at[order] = turn.now
   found = @shelf.get(order.block)
   turn.send(order.caller, match order.caller {
@@ -124,6 +132,7 @@ fn Node.make(edit self, owner: NodeId, block: Block, edit turn: Turn) {
   // hand it over, alone or as part of a larger result.
   proved require owns(@shelf.frame, owner, block) and @view().may_make(block)
   proved require owner == @id or not @shelf.covers(block)
+  proved require @has_halves_of(block)
   claim @view() == old @view()
   claim @shelf.is_same_beyond(old @shelf, block.depths.length())
 
@@ -161,6 +170,10 @@ fn Node.make(edit self, owner: NodeId, block: Block, edit turn: Turn) {
 // Works toward all of the shares at once. Returns true when they're all on the shelf.
 fn Node.gather(edit self, shares: [Share], edit turn: Turn) -> Bool {
   proved require every share in shares { @view().may_seek(share) }
+  claim if result {
+    every share in shares { @shelf.covers(share.block) }
+  }
+
   claim @view().extends(old @view())
   claim every limit: Size {
     if every share in shares { share.block.depths.length() <= limit } {
@@ -169,7 +182,11 @@ fn Node.gather(edit self, shares: [Share], edit turn: Turn) -> Bool {
   }
 
   var has_all = true
-  for share in shares {
+  for at, share in shares {
+    invariant if has_all {
+      every done in shares[..at] { @shelf.covers(done.block) }
+    }
+
     invariant @view().extends(old @view()) and @shelf.has_all_of(old @shelf)
     invariant every limit: Size {
       if every each in shares { each.block.depths.length() <= limit } {
@@ -186,6 +203,7 @@ fn Node.gather(edit self, shares: [Share], edit turn: Turn) -> Bool {
 
 fn Node.obtain(edit self, share: Share, edit turn: Turn) -> Bool {
   proved require @view().may_seek(share)
+  claim if result { @shelf.covers(share.block) }
   claim @view().extends(old @view())
   claim @shelf.is_same_beyond(old @shelf, share.block.depths.length())
 
@@ -200,6 +218,7 @@ fn Node.obtain(edit self, share: Share, edit turn: Turn) -> Bool {
 fn Node.stand_in(edit self, share: Share, edit turn: Turn) -> Bool {
   proved require @view().may_seek(share) and @requests.is_missing(share.owner)
   proved require not @shelf.covers(share.block)
+  claim if result { @shelf.covers(share.block) }
   claim @view().extends(old @view())
   claim @shelf.is_same_beyond(old @shelf, share.block.depths.length())
 

@@ -144,12 +144,22 @@ pub spec fn divides(parts: [Share], start: Int, end: Int) -> Bool {
     and every i in 1..parts.size { parts[i - 1].block.region.end == parts[i].block.region.start }
 }
 
+// Each pixel of the block is in one of the parts.
+pub spec fn includes(parts: [Share], block: Block) -> Bool {
+  every pixel in block.region.start..block.region.end {
+    any part in parts {
+      part.block.depths == block.depths and part.block.region.has(pixel)
+    }
+  }
+}
+
 // Divides a block of a group's depths among its owners, in the order of their regions.
 pub fn shares(frame: Scene, block: Block) -> List<Share> {
   require frame.pixels().contains(block.region), block.depths.length() > 0
 
   // Each pixel of the block is expected once, and from its owner.
   claim divides(result, block.region.start, block.region.end)
+  claim includes(result, block)
   claim every share in result {
     share.block.depths == block.depths
       and block.region.contains(share.block.region)
@@ -161,6 +171,7 @@ pub fn shares(frame: Scene, block: Block) -> List<Share> {
   while start < block.region.end {
     invariant block.region.start <= start <= block.region.end
     invariant divides(found, block.region.start, start)
+    invariant includes(found, Block { ..block, region: Span { ..block.region, end: start } })
     invariant every share in found {
       share.block.depths == group
         and block.region.contains(share.block.region)
@@ -255,6 +266,11 @@ pub fn inputs(frame: Scene, block: Block) -> List<Share> {
     is_half_of(block.depths, share.block.depths)
       and block.region.contains(share.block.region)
       and owns(frame, share.owner, share.block)
+  }
+
+  claim if block.depths.length() >= 2 {
+    includes(result, Block { ..block, depths: halves(block.depths).0 })
+      and includes(result, Block { ..block, depths: halves(block.depths).1 })
   }
 
   if block.depths.length() < 2 { return [] }

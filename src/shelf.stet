@@ -132,6 +132,10 @@ pub fn Shelf.has(self, block: Block) -> Bool {
 
 // Cuts and joins pieces to make a block that the shelf has.
 pub fn Shelf.get(self, block: Block) -> Piece {
+  require block.region.length() > 0
+  proved require @covers(block)
+  claim never panics
+  claim terminates
   claim result.scene == @frame and result.block == block
 
   var whole = @first_part(block)
