@@ -47,6 +47,17 @@ test "the whole report of a run with a crash" with scenarios {
   })
 }
 
+test "every option reaches the simulation" with scenarios {
+  frame = Scene { width: 9, height: 4, layers: 5 }
+  crashes: List<Crash> = [Crash { node: 3, tick: 2 }, Crash { node: 0, tick: 7 }]
+  outcome = simulation.run(Setup { frame, seed: 8, loss: 25, patience: 3, crashes })
+  with_tool(() => {
+    faults = "--seed 8 --loss 25 --patience 3 --crash 3@2 --crash 0@7"
+    expect run_command("-n 5 --width 9 --height 4 {faults}")
+      == CommandResult { stdout: report.full_text(frame, outcome, central.assemble(frame)) }
+  })
+}
+
 test "a run without faults has no recovery, and one node has no exchanges" with scenarios {
   with_tool(() => {
     expect not run_command("--nodes 7").stdout.contains("Recovery")

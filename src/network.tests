@@ -23,3 +23,11 @@ test "about the given share of messages is lost" {
   for now in 1..=max_delay { arrived += network.arrivals(now).size }
   expect 650 < arrived < 750
 }
+
+test "the least loss still loses some messages, and the most still lets some through" {
+  (loss, expected) = each((1, 9900), (99, 100))
+  var network = Network.new(1, loss), arrived = 0
+  for node in 0..10_000 { network.send(ask_from(node), 0) }
+  for now in 1..=max_delay { arrived += network.arrivals(now).size }
+  expect (arrived - expected).abs() < 40
+}

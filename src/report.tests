@@ -4,6 +4,7 @@ import ./crash { Crash }
 import ./message { Envelope, Message }
 import ./piece { Piece }
 import ./recording { Recording }
+import ./schedule { Share }
 import ./simulation { Setup }
 import ./span { Span }
 import ./wire
@@ -183,4 +184,24 @@ test "the recovery has a row for each departure from the plan, and adds them up"
   totals = rows[events.size].words().list()
   expect number_in(totals[1]) == events.count(event => event.action is :reused(_))
   expect number_in(totals[7]) == pixels_rendered
+}
+
+test "the recovery tells a crashed node from a live one that was given up on" {
+  one_pixel = Block { depths: Span { start: 1, end: 2 }, region: Span { start: 7, end: 8 } }
+  section = recovery_section([
+    Event { tick: 4, actor: :node(1), action: :crashed(1) },
+    Event { tick: 20, actor: :node(0), action: :gave_up_on(1) },
+    Event { tick: 20, actor: :display, action: :gave_up_on(2) },
+    Event { tick: 21, actor: :node(0), action: :rebuilt(Share { owner: 1, block: one_pixel }) },
+    Event { tick: 23, actor: :display, action: :heard_again(2) },
+  ])
+
+  expect rows_of(section else "", "Recovery") == [
+    "   4  node 1 crashes, losing 1 partial result",
+    "  20  node 0 gives up on node 1",
+    "  20  the display gives up on node 2, which is in fact alive",
+    "  21  node 0 renders depth 1 of pixel 7 in place of node 1",
+    "  23  the display hears from node 2 again",
+    "Reused 0 surviving partial results, and rendered 1 layer pixel again.",
+  ]
 }
