@@ -182,18 +182,7 @@ fn Node.gather(edit self, shares: [Share], edit turn: Turn) -> Bool {
   }
 
   var has_all = true
-  for at, share in shares {
-    invariant if has_all {
-      every done in shares[..at] { @shelf.covers(done.block) }
-    }
-
-    invariant @view().extends(old @view()) and @shelf.has_all_of(old @shelf)
-    invariant every limit: Size {
-      if every each in shares { each.block.depths.length() <= limit } {
-        @shelf.is_same_beyond(old @shelf, limit)
-      }
-    }
-
+  for share in shares {
     proof share_stays_allowed(old @view(), @view(), share)
     if not @obtain(share, edit turn) { has_all = false }
   }

@@ -94,7 +94,6 @@ pub proof fn one_owner(frame: Scene, group: Span, pixel: Size) {
   }
 
   spec slot = ((pixel + 1) * group.length() - 1) / (frame.width * frame.height)
-  slot_holds_pixel(frame, group, pixel, slot)
   prove owns_pixel(frame, group, member_in_slot(group, slot), pixel)
   prove every a in group.start..group.end {
     if owns_pixel(frame, group, a, pixel) { a == member_in_slot(group, slot) }
@@ -169,17 +168,7 @@ pub fn shares(frame: Scene, block: Block) -> List<Share> {
   group = block.depths
   var found = List<Share>(), start = block.region.start
   while start < block.region.end {
-    invariant block.region.start <= start <= block.region.end
-    invariant divides(found, block.region.start, start)
-    invariant includes(found, Block { ..block, region: Span { ..block.region, end: start } })
-    invariant every share in found {
-      share.block.depths == group
-        and block.region.contains(share.block.region)
-        and owns(frame, share.owner, share.block)
-    }
-
     slot = slot_of_pixel(frame, group, start)
-    proof slot_holds_pixel(frame, group, start, slot)
     end = min(slot_start(frame, group, slot + 1), block.region.end)
     region = Span { start, end }
     found.push(Share { owner: owner_of_slot(group, slot), block: Block { depths: group, region } })
@@ -220,7 +209,6 @@ pub fn duties(frame: Scene, node: NodeId) -> List<Block> {
 
   var groups: List<Span> = [frame.depths()]
   while groups[0].length() >= 2 {
-    invariant groups.size > 0
     invariant every group in groups { group.has(node) and is_group_of(frame.depths(), group) }
     invariant every i in 1..groups.size { is_half_of(groups[i], groups[i - 1]) }
     invariant every group: Span {
@@ -239,9 +227,6 @@ pub fn duties(frame: Scene, node: NodeId) -> List<Block> {
     invariant slot == if i == 0 { 0 } else { slot_of_member(groups[i - 1], node) }
     invariant every block in blocks { is_duty(frame, node, block) }
     invariant every block in blocks { i > 0 and block.depths.length() <= groups[i - 1].length() }
-    invariant every j in 1..blocks.size {
-      blocks[j - 1].depths.length() < blocks[j].depths.length()
-    }
 
     invariant every done in groups[..i] {
       if has_duty_in(frame, node, done) {

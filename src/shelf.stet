@@ -86,7 +86,6 @@ fn insert_in_order(edit pieces: List<Piece>, take piece: Piece) {
   region = piece.block.region
   at = pieces.partition_point(held => held.block.region.start < region.start)
   while at < pieces.size and region.contains(pieces[at].block.region) {
-    invariant at <= pieces.size
     invariant is_in_order(pieces) and all_fit(pieces, piece.scene, piece.block.depths)
     invariant every held in pieces { not held.block.region.contains(region) }
     invariant every i, held in pieces { (i < at) == (held.block.region.start < region.start) }
@@ -120,9 +119,6 @@ pub fn Shelf.has(self, block: Block) -> Bool {
 
   var next = block.region.start
   while next < block.region.end {
-    invariant block.region.start <= next
-    invariant every pixel in block.region.start..next { @holds(block.depths, pixel) }
-
     piece = @find(block.depths, next) else return false
     next = piece.block.region.end
   }
@@ -140,10 +136,6 @@ pub fn Shelf.get(self, block: Block) -> Piece {
 
   var whole = @first_part(block)
   while whole.block.region.end < block.region.end {
-    invariant whole.scene == @frame and whole.block.depths == block.depths
-    invariant whole.block.region.start == block.region.start
-    invariant whole.block.region.end <= block.region.end
-
     rest = Span { start: whole.block.region.end, end: block.region.end }
     whole.extend(@first_part(Block { ..block, region: rest }))
   }

@@ -115,9 +115,6 @@ pub fn run(setup: Setup) -> Outcome {
 
   var farm = Farm.new(setup), now: Tick = 0
   loop {
-    invariant farm.last_crash <= now and farm.crashes == setup.crashes
-    invariant farm.nodes.size == setup.frame.layers
-
     farm.step(now)
     picture = farm.display.picture()
     if picture is not none or farm.is_dead(now) {

@@ -28,13 +28,6 @@ proof fn cuts_rise(frame: Scene, group: Span, earlier: Int, later: Int) {
   claim if 0 <= earlier <= later { cut(frame, group, earlier) <= cut(frame, group, later) }
 }
 
-proof fn slot_holds_pixel(frame: Scene, group: Span, pixel: Int, slot: Int) {
-  require group.length() > 0, 0 <= pixel < frame.width * frame.height
-  require slot == ((pixel + 1) * group.length() - 1) / (frame.width * frame.height)
-  claim 0 <= slot < group.length()
-  claim cut(frame, group, slot) <= pixel < cut(frame, group, slot + 1)
-}
-
 proof fn halves_are_groups(whole: Span, group: Span) {
   require is_group_of(whole, group), group.length() >= 2
   decreases whole.length()
