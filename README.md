@@ -36,22 +36,53 @@ size, 1,000 nodes take under a second, and 16,384 take about 20 seconds and 3 GB
 
 ## What's proved
 
+**The picture**
 - Whatever is lost and whoever crashes, a picture that the simulation finishes is whole. Each pixel
   has each layer exactly once, in depth order, and is a single machine's exact result, rounded once.
 - Every partial result is exact in the same way, for its own depths.
 - Only adjoining depth ranges are merged, with the nearer one in front.
 - In that exact result, nothing shows from behind a solid object, and no pixel is brighter than white.
+- A run that ends has a picture, unless every node was due to crash, and long enough before the end
+  for its last messages to arrive.
 
-The proofs take the layers as the renderer draws them, and end at each pixel's gray. The renderer and
-the printing are only tested.
+These take the layers as the renderer draws them, and end at each pixel's gray. They don't say that a
+run ends, or that it never panics.
+
+**The schedule,** for any number of nodes and any size of picture
+- Each pixel has exactly one owner in each group, and each member's share is less than a pixel from
+  an even one.
+- The duties that the schedule gives a node are all that it owns, and nothing else. A merge expects
+  every pixel of both halves, and only from its owner.
+
+**Reuse,** for each node, whatever messages reach it (src/node.stet and src/recovery.stet)
+- A node keeps every partial result that it makes or is sent, and finds any pixel that it holds. It
+  only merges or hands over what it has.
+- It makes a note each time that it renders or merges.
+- It only makes another node's result if it doesn't already hold all of it, and has given up on the
+  owner. It must also have given up on the owner of each larger result that those pixels go into, up
+  to one of its own or to the finished picture. So it never goes past a node that it believes is alive.
+- So two nodes never make the same pixel of a result, unless one has given up on the other, or both
+  have given up on the owner of that pixel of the finished picture.
+
+These stop at what one node holds and believes. They don't say when it gives up on another, that it
+does each duty just once, or what the other survivors really hold.
 
 ## What's only tested
 
-- The picture does get finished, as long as one node survives.
-- Surviving partial results are reused. An audit of runs with generated crashes and losses checks that
-  nothing is rendered or merged while a survivor holds a result that covers it. That doesn't hold when
-  a live node is taken for crashed, which the report points out, and a higher `--patience` makes rarer.
-- Shares are even, and each pixel of a group has one owner.
-- The schedule and the traffic are reported correctly, and the same options give the same run.
+- A run does end while a node survives. That's tried at up to 99% loss, and with one survivor of 300.
+- Across a whole run, nothing is rendered or merged while a survivor holds a result that covers it.
+  An audit (src/audit.tests) checks that against its own ledger of what each node was handed or made,
+  and checks the nodes' shelves and messages against the ledger too. It runs on generated crashes and
+  losses with up to 40 nodes, and on fixed crashes with up to 257.
+- The only exception to that is where the maker or the holder is a live node that was taken for
+  crashed. The report points such nodes out, and a higher `--patience` makes them rarer.
+- When a node is given up on, whom the display asks in its place, and that nodes crash when they're
+  due to.
+- The printed schedule, recovery and traffic agree with a recording of every message. The sizes are
+  worked out again from the scene's samples.
+- The renderer, the drawing, the options and the exit codes, and that the same options give the same
+  run.
 
-Each run also checks its picture against central assembly's before it prints it.
+## What's checked at run time
+
+Each run checks its picture against central assembly's before it prints it.

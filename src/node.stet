@@ -63,6 +63,7 @@ pub fn Node.step(edit self, now: Tick, take inbox: List<Envelope>) -> Turn {
     if envelope.message is :piece(piece) { @shelf.covers(piece.block) }
   }
 
+  // It renders and merges in one place, so the conditions there cover all of its work.
   claim never uses Piece.render except [Node.make]
   claim never uses Piece.over except [Node.make]
 
@@ -128,15 +129,15 @@ fn Node.answer(edit self, order: Order, edit turn: Turn) {
 
 // Renders a block, or merges it from the inputs on the shelf. A node does no other compositing.
 fn Node.make(edit self, owner: NodeId, block: Block, edit turn: Turn) {
-  // It only makes another's block if it hasn't got it, and has given up on every node that could
-  // hand it over, alone or as part of a larger result.
+  // It only makes another's block if it hasn't got all of it, and has given up on its owner and on
+  // the owners of the larger results that it's needed for (see `View.may_make_pixel`).
   proved require owns(@shelf.frame, owner, block) and @view().may_make(block)
   proved require owner == @id or not @shelf.covers(block)
   proved require @has_halves_of(block)
   claim @view() == old @view()
   claim @shelf.is_same_beyond(old @shelf, block.depths.length())
 
-  // It does one piece of work, which it keeps and notes. So the events leave no work out.
+  // It does one piece of work, which it keeps and notes.
   claim Piece.render.calls.size + Piece.over.calls.size == 1
   claim before Piece.render(_, rendered) { rendered == block }
   claim before Piece.over(front, back) {
