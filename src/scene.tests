@@ -39,3 +39,47 @@ test "the mist still glows, and the factory still shows, when there are many sli
 test "mist that's behind the water tower's leg doesn't cover it when they share a slice" {
   expect bottom_row_shade(each(1, 2), 58) > 180
 }
+
+// A model of the stage, with no slices and no rounding. It paints from the back to the front, a
+// unit of distance at a time.
+fn unsliced_gray(x: Coordinate, y: Coordinate) -> F64 {
+  haze = F64(max(y - mist_top, 0)) / 255.0 / 1000.0
+  var gray = 0.0
+  for z in reverse 0..1000 {
+    gray += (F64(mist_gray) - gray) * haze
+    for prop in props.filter(each => each.z == z) {
+      gray += (F64(prop.gray) - gray) * F64(prop.sample(x, y).opacity) / 255.0
+    }
+  }
+
+  gray
+}
+
+// A layer has only 255ths, so each slice rounds what's in it.
+const slicing_error = 4.0
+
+fn expect_unsliced_grays(frame: Scene) {
+  for at in 0..frame.pixels().end {
+    (x, y) = (center(at % frame.width, frame.width), center(at / frame.width, frame.height))
+    expect (F64(shade_of(frame, at)) - unsliced_gray(x, y)).abs() <= slicing_error
+  }
+}
+
+test "few slices or very many show the same scene as none" {
+  expect_unsliced_grays(Scene {
+    width: 25,
+    height: 12,
+    layers: each(1, 2, 3, 6, 13, 64, 199, 1001),
+  })
+}
+
+test "the most slices that are allowed show the same scene as none" {
+  expect_unsliced_grays(Scene { width: 2, height: 3, layers: 65_535 })
+}
+
+type Slices = Int where 1 <= it <= 1200
+type Side = Int where 1 <= it <= 12
+
+test "any slicing shows the same scene as none" (layers: Slices, width: Side, height: Side) {
+  expect_unsliced_grays(Scene { width, height, layers })
+}
