@@ -30,7 +30,8 @@ SPEC.md is a short brief. These are the answers that the program gives where it'
 
 ## Other rules
 - The scene is built in, and `--seed` only changes what the network does. The number of nodes is also
-  the number of slices, so it can shift a gray a little.
+  the number of slices. Each slice is rounded, so a pixel may be up to 4 of the 256 grays from the
+  unsliced scene.
 - A message takes 1 to 3 ticks, whatever its size. Rendering and merging take no time. A request is
   repeated every 10 ticks.
 - A node crashes before it acts at the given tick, and what it has already sent may still arrive. A

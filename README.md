@@ -17,8 +17,8 @@ the traffic beside that of central assembly.
 nearest. Pixels are numbered row by row, from 0. The exit code is 0 for a finished picture, 1 if
 every node crashed first, 2 for a wrong option and 3 if the output couldn't be written.
 
-A run takes about 100 bytes of memory per node per pixel, and more under heavy faults. At the default
-size, 1,000 nodes take under a second, and 16,384 take about 20 seconds and 3 GB.
+A run takes up to about 100 bytes of memory per node per pixel, and more under heavy faults. At the
+default size, 1,000 nodes take under a second, and 16,384 take about 3 seconds and 1 GB.
 
 ## How it works
 
@@ -32,7 +32,8 @@ size, 1,000 nodes take under a second, and 16,384 take about 20 seconds and 3 GB
   that survive, and renders a lost layer again only where there's none.
 - **Traffic** (src/traffic.stet). Empty pixels aren't sent, but exact numbers grow with each layer.
   So the swap sends more bytes in all than central assembly does, and its gain is at the busiest
-  machine: about half the bytes with 6 nodes, and a fifth with 64.
+  machine: about half the bytes with 6 nodes, and a quarter with 64. From a few hundred nodes on, more
+  and more layers are empty, and at the default size the gain is gone by about 4,000.
 
 ## What's proved
 
@@ -80,8 +81,9 @@ does each duty just once, or what the other survivors really hold.
   due to.
 - The printed schedule, recovery and traffic agree with a recording of every message. The sizes are
   worked out again from the scene's samples.
-- The renderer, the drawing, the options and the exit codes, and that the same options give the same
-  run.
+- The renderer: however many slices there are, the picture agrees with a model of the unsliced scene.
+  So within one slice, that smoke stays behind a solid object is only tested.
+- The drawing, the options and the exit codes, and that the same options give the same run.
 
 ## What's checked at run time
 

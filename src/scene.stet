@@ -19,6 +19,7 @@ pub data Sample { light: u8, opacity: u8 } where light <= opacity
 
 // The stage is 1,000 units wide, high and deep, whatever the size of the picture.
 type Coordinate = Int where 0 <= it < 1000
+type Distance = Int where 0 <= it <= 1000
 type Radius = Int where 1 <= it <= 1000
 type Shape = box | disc | puff
 
@@ -76,12 +77,24 @@ fn Prop.sample(self, x: Coordinate, y: Coordinate) -> Sample {
   tinted(@gray, opacity)
 }
 
-// Mist lies along the ground at every depth, so a thinner slice has less of it.
-fn Scene.mist(self, y: Coordinate) -> Sample {
-  tinted(mist_gray, if y < mist_top { 0 } else { u8((y - mist_top).ceil_div(@layers)) })
+// Mist lies along the ground, in veils that are evenly spaced from the front of the stage to the
+// back, with one more for each unit below its top. They stay where they are however the stage is
+// sliced. This is those between two distances.
+fn mist(y: Coordinate, near: Distance, far: Distance) -> Sample {
+  in_all = max(y - mist_top, 0)
+  (first, end) = (in_all * near / 1000, in_all * far / 1000)
+  veils = end - first
+  if veils <= 0 { return tinted(mist_gray, 0) }
+
+  // Each hides a 255th of what's behind it, which is the least that a sample can.
+  opacity = (255.0 * (1.0 - (254.0 / 255.0).powi(veils))).round().to_int_clamped(0, 255)
+
+  // A gray veil's light would round to nothing, so some are white and the rest are black.
+  white = end * mist_gray / 255 - first * mist_gray / 255
+  Sample { light: u8((opacity * white + veils / 2) / veils), opacity: u8(opacity) }
 }
 
-// Props in the same slice are flattened into one sample. That rounds, as any renderer does, and
+// Things in the same slice are flattened into one sample. That rounds, as any renderer does, and
 // it's only from the layers on that the arithmetic is exact.
 fn Sample.flattened_over(self, back: Sample) -> Sample {
   through = 255 - Int(@opacity)
@@ -99,12 +112,25 @@ pub fn Scene.sample(self, depth: Size, pixel: Size) -> Sample {
 
   x = center(pixel % @width, @width)
   y = center(pixel / @width, @height)
-  var sample = @mist(y)
+  far = @front_of(depth + 1)
+  var sample = Sample { light: 0, opacity: 0 }, reached = @front_of(depth)
   for prop in props {
-    if prop.z * @layers / 1000 == depth { sample = sample.flattened_over(prop.sample(x, y)) }
+    if not (reached <= prop.z < far) { continue }
+    hit = prop.sample(x, y)
+    if hit.opacity == 0 { continue }  // Dividing the mist here would only add rounding.
+
+    sample = sample.flattened_over(mist(y, reached, prop.z)).flattened_over(hit)
+    reached = prop.z
   }
 
-  sample
+  sample.flattened_over(mist(y, reached, far))
+}
+
+// Where a slice begins, and the one before it ends.
+fn Scene.front_of(self, depth: Size) -> Distance {
+  require depth <= @layers
+
+  (depth * 1000).ceil_div(@layers)
 }
 
 // Where the middle of a row or a column is on the stage.

@@ -32,18 +32,18 @@ fn merged_piece(scene: Scene, block: Block) -> Piece {
 }
 
 test "the length of a number takes a second byte from 128 bytes on" {
-  (layers, bytes) = each((127, 1 + 2 * 127), (128, 2 + 2 * 128), (129, 2 + 2 * 129), (300, 2 + 600))
+  (layers, bytes) = each((127, 1 + 2 * 127), (128, 2 + 2 * 128), (129, 2 + 2 * 129), (300, 2 + 300))
 
-  // The one pixel is in the mist, so each layer adds a byte to its numbers.
+  // The one pixel has 150 veils of mist, and each layer that has any adds a byte to its numbers.
   deep = Scene { width: 1, height: 10, layers }
   piece = merged_piece(deep, Block { depths: deep.depths(), region: Span { start: 9, end: 10 } })
   expect bytes_of(:piece(piece)) == 16 + 4 + bytes
 }
 
 test "a piece's size agrees with a count of its samples, through gaps and long numbers" {
-  deep = Scene { width: 9, height: 6, layers: each(7, 140) }
+  deep = Scene { width: 9, height: 9, layers: each(7, 140) }
   depths = Span { start: each(0, 5), end: each(6, deep.layers) }
-  region = Span { start: each(0, 17), end: each(17, 20, 54) }
+  region = Span { start: each(0, 17), end: each(17, 20, 81) }
   message: Message = :piece(merged_piece(deep, Block { depths, region }))
   expect bytes_of(message) == wire.size_of(message)
 }
