@@ -7,6 +7,14 @@ SPEC.md is a short brief. These are the answers that the program gives where it'
   allows it, which the owner should confirm. That node can't know that it was replaced, and it may be
   the only survivor, so it has to carry on for rule 4 to hold. One such run is
   `-n 3 --width 8 --height 4 --loss 30 --patience 2 --crash 1@4 --seed 5`.
+- **Is a default patience of 8 enough?** With 100 nodes and one crash, some live node is taken for
+  crashed in about a quarter of the runs at 20% loss, and in nearly all at 30%. Rule 3 doesn't cover
+  that node. A higher default would make this rarer, but every real crash would take longer to notice.
+- **Should a request be withdrawn once it's no longer needed?** None is. A node that the display asked
+  for another's strip goes on to make it, even if the owner turns up and delivers it. The alternative
+  is one more kind of message, which can be lost too.
+- **Should a large recovery be summed up?** Every repair has its own line, and every repeated request
+  is simulated. README.md says what that costs.
 - **What happens to a crashed node's own layer?** Every node knows the scene, so a survivor renders
   that layer again, but only for the pixels that no surviving partial result covers.
 - **Does a crashed node come back?** No. It loses all that it held, and stays down.
@@ -44,3 +52,5 @@ SPEC.md is a short brief. These are the answers that the program gives where it'
   which keeps the arithmetic from overflowing. Memory runs out well before all three are that large.
 - Traffic counts each message that's sent, even if it's lost. The busiest machine is the one that's
   sent the most bytes. Central assembly is always measured without faults or requests.
+- A run of pixels that aren't empty is charged 4 bytes for its offset and length, even in a picture of
+  more than 65,535 pixels, where a real format would need a few more.

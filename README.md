@@ -15,10 +15,13 @@ the traffic beside that of central assembly.
 
 [test/one_crash.out](test/one_crash.out) is a whole report. Node n has depth n, and depth 0 is the
 nearest. Pixels are numbered row by row, from 0. The exit code is 0 for a finished picture, 1 if
-every node crashed first, 2 for a wrong option and 3 if the output couldn't be written.
+every node crashed first, 2 for a wrong option, 3 if the report couldn't be written and 102 if a
+request for memory was refused.
 
 A run takes up to about 100 bytes of memory per node per pixel, and more under heavy faults. At the
 default size, 1,000 nodes take under a second, and 16,384 take about 3 seconds and 1 GB.
+Heavy faults on a large farm are slow, and the report lists every repair. With 1,000 nodes, 50% loss
+takes a second, but 80% takes between two and three minutes and prints 420 MB.
 
 ## How it works
 
@@ -32,8 +35,8 @@ default size, 1,000 nodes take under a second, and 16,384 take about 3 seconds a
   that survive, and renders a lost layer again only where there's none.
 - **Traffic** (src/traffic.stet). Empty pixels aren't sent, but exact numbers grow with each layer.
   So the swap sends more bytes in all than central assembly does, and its gain is at the busiest
-  machine: about half the bytes with 6 nodes, and a quarter with 64. From a few hundred nodes on, more
-  and more layers are empty, and at the default size the gain is gone by about 4,000.
+  machine: about half the bytes with 6 nodes, and a quarter with 64. From a few hundred nodes on, most
+  layers are nearly empty and the gain shrinks. At the default size there's none with 2,000.
 
 ## What's proved
 
@@ -76,7 +79,8 @@ does each duty just once, or what the other survivors really hold.
   and checks the nodes' shelves and messages against the ledger too. It runs on generated crashes and
   losses with up to 40 nodes, and on fixed crashes with up to 257.
 - The only exception to that is where the maker or the holder is a live node that was taken for
-  crashed. The report points such nodes out, and a higher `--patience` makes them rarer.
+  crashed. That's common once a fifth of the messages are lost on a large farm. The report points
+  such nodes out, and a higher `--patience` makes them rarer.
 - When a node is given up on, whom the display asks in its place, and that nodes crash when they're
   due to.
 - The printed schedule, recovery and traffic agree with a recording of every message. The sizes are
