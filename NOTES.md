@@ -3,18 +3,8 @@
 ## Open questions
 SPEC.md is a short brief. These are the answers that the program gives where it's silent.
 
-- **May a live node that was taken for crashed repeat its stand-in's work?** It does, and rule 3
-  allows it, which the owner should confirm. That node can't know that it was replaced, and it may be
-  the only survivor, so it has to carry on for rule 4 to hold. One such run is
-  `-n 3 --width 8 --height 4 --loss 30 --patience 2 --crash 1@4 --seed 5`.
-- **Is a default patience of 8 enough?** With 100 nodes and one crash, some live node is taken for
-  crashed in about a quarter of the runs at 20% loss, and in nearly all at 30%. Rule 3 doesn't cover
-  that node. A higher default would make this rarer, but every real crash would take longer to notice.
-- **Should a request be withdrawn once it's no longer needed?** None is. A node that the display asked
-  for another's strip goes on to make it, even if the owner turns up and delivers it. The alternative
-  is one more kind of message, which can be lost too.
-- **Should a large recovery be summed up?** Every repair has its own line, and every repeated request
-  is simulated. README.md says what that costs.
+- **May a shot name an image outside its folder?** It may, by `..`, a link or an absolute path, since
+  shots often share images. So a shot from a stranger can show any PGM file that its user can read.
 - **What happens to a crashed node's own layer?** Every node knows the scene, so a survivor renders
   that layer again, but only for the pixels that no surviving partial result covers.
 - **Does a crashed node come back?** No. It loses all that it held, and stays down.
@@ -29,19 +19,25 @@ SPEC.md is a short brief. These are the answers that the program gives where it'
    would have worked out.
 2. Only adjoining depth ranges are merged, with the nearer one in front.
 3. After a crash, nothing is rendered or merged again while a survivor holds a partial result that
-   covers it, unless that survivor, or the node that does the work, was taken for crashed too.
+   covers it, unless that survivor was taken for crashed too. Beyond that, a node that was taken for
+   crashed may only repeat work that another node or the display took away from it.
 4. The picture is finished as long as one node survives, whatever is lost. If it can't be finished,
    the command says so and shows no picture.
 5. With any number of nodes, the members of a group get even shares of the picture, and each pixel
    has exactly one owner among them.
 6. The same options always give the same run.
+7. A shot's picture is the exact composite of its layers in distance order, rounded once, whatever the
+   order of its lines, the number of nodes, the losses or the crashes.
+8. An output file is a whole finished picture, or untouched.
+9. A shot's schedule, ticks and recovery are the built-in scene's for the same size, nodes and faults.
 
 ## Other rules
-- The scene is built in, and `--seed` only changes what the network does. The number of nodes is also
-  the number of slices. Each slice is rounded, so a pixel may be up to 4 of the 256 grays from the
-  unsliced scene.
+- `--seed` only changes what the network does. The number of nodes is also the number of slices. Each
+  slice of the built-in scene is rounded, so a pixel may be up to 4 of the 256 grays from the unsliced
+  scene. Nothing is rounded in a slice of a shot.
+- A shot is refused if two layers have the same distance, or if a fill exceeds its matte anywhere.
 - A message takes 1 to 3 ticks, whatever its size. Rendering and merging take no time. A request is
-  repeated every 10 ticks.
+  repeated every 10 ticks, and is never withdrawn.
 - A node crashes before it acts at the given tick, and what it has already sent may still arrive. A
   crash that's due after the picture is finished, or after the same node's first, doesn't happen.
 - A node that was given up on is asked again as soon as it's heard from.
@@ -54,3 +50,4 @@ SPEC.md is a short brief. These are the answers that the program gives where it'
   sent the most bytes. Central assembly is always measured without faults or requests.
 - A run of pixels that aren't empty is charged 4 bytes for its offset and length, even in a picture of
   more than 65,535 pixels, where a real format would need a few more.
+- A slice of several layers is charged as a merged piece, in both columns of the traffic.
