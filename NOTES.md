@@ -3,6 +3,11 @@
 ## Open questions
 SPEC.md is a short brief. These are the answers that the program gives where it's silent.
 
+- **Has the display taken a strip away from a node that it passed over, but never asked?** Rule 3
+  counts it so, which the owner should confirm. The node was next in line for a missing node's strip,
+  and lost it only by being taken for crashed. Once it's heard from it's asked after all, and repeats
+  the other's work without knowing. Preventing that would change existing reports. One such run is
+  `-n 3 --width 8 --height 1 --loss 30 --patience 2 --crash 0@4 --seed 12`, at tick 39.
 - **May a shot name an image outside its folder?** It may, by `..`, a link or an absolute path, since
   shots often share images. So a shot from a stranger can show any PGM file that its user can read.
 - **What happens to a crashed node's own layer?** Every node knows the scene, so a survivor renders

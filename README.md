@@ -78,9 +78,10 @@ does each duty just once, or what the other survivors really hold.
   An audit (src/audit.tests) checks that against its own ledger of what each node was handed or made,
   and checks the nodes' shelves and messages against the ledger too. It runs on generated crashes and
   losses with up to 40 nodes, and on fixed crashes with up to 257.
-- The only exception to that is where the maker or the holder is a live node that was taken for
-  crashed. That's common once a fifth of the messages are lost on a large farm. The report points
-  such nodes out, and a higher `--patience` makes them rarer.
+- There are two exceptions, both for a live node that was taken for crashed. Others may repeat what it
+  holds. And it may repeat work that another node or the display took away from it, which the audit
+  follows by depth and pixel. Such nodes are common once a fifth of the messages are lost on a large
+  farm. The report points them out, and a higher `--patience` makes them rarer.
 - When a node is given up on, whom the display asks in its place, and that nodes crash when they're
   due to.
 - The printed schedule, recovery and traffic agree with a recording of every message. The sizes are

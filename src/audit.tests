@@ -2,9 +2,12 @@
 // been handed or has made, so a result that a node throws away still counts as surviving. The
 // nodes' shelves and messages then have to agree with the ledger, which shows up any work that they
 // didn't note.
+import ./message { Address }
 import ./recording { Activity, Recording }
-import ./schedule { NodeId }
+import ./scene { Scene }
+import ./schedule { NodeId, Share }
 import ./span { Block, Span }
+import ./turn { Action, Turn }
 
 // A node rendered or merged `made` while a survivor held a result that covers some of it.
 pub data Repeat {
@@ -12,15 +15,24 @@ pub data Repeat {
   made: Block,
   holder: NodeId,
   held: Block,
-  was_maker_given_up_on: Bool,
   was_holder_given_up_on: Bool,
+  was_taken_from_maker: Bool,  // This is about every pixel that was repeated.
+}
+
+// The two exceptions to the rule on reuse. Being taken for crashed doesn't excuse a node from
+// looking on its own shelf.
+pub fn Repeat.is_excused(self) -> Bool {
+  (@was_holder_given_up_on and @holder != @maker) or @was_taken_from_maker
 }
 
 data Holding { holder: NodeId, region: Span }
 
 type Ledger {
+  frame: Scene,
   by_depths: Map<Span, List<Holding>> = Map(),  // Only what the survivors have.
   given_up_on: Set<NodeId> = Set(),
+  missing: Set<(Address, NodeId)> = Set(),  // Who takes whom for crashed at present.
+  taken_from: Map<NodeId, Set<Block>> = Map(),
   repeats: List<Repeat> = [],
 }
 
@@ -46,22 +58,65 @@ fn Ledger.has_inputs(self, holder: NodeId, block: Block) -> Bool {
   }
 }
 
+// A machine can only take work away from a node that it takes for crashed at the time.
+fn Ledger.take_away(edit self, taker: Address, share: Share) {
+  if @missing.has((taker, share.owner)) {
+    @taken_from.get_or_insert(share.owner, Set()).add(share.block)
+  }
+}
+
+// The group that `half` is merged into, among those that `whole` is divided into.
+fn merged_into(whole: Span, half: Span) -> Span {
+  (near, far) = schedule.halves(whole)
+  side = if near.contains(half) { near } else { far }
+  if side == half { whole } else { merged_into(side, half) }
+}
+
+// A node that fetches or rebuilds a block has taken over the larger ones that it goes into, up to
+// one of its own.
+fn Ledger.enter_need(edit self, taker: NodeId, block: Block) {
+  if block.depths == @frame.depths() { return }
+  larger = Block { ..block, depths: merged_into(@frame.depths(), block.depths) }
+  for share in schedule.shares(@frame, larger) {
+    if share.owner == taker { continue }
+    @take_away(:node(taker), share)
+    @enter_need(taker, share.block)
+  }
+}
+
+// The display takes a strip away from each node that's in line for it before the one that it asks.
+fn Ledger.enter_strip_request(edit self, asked: NodeId, strip: Block) {
+  var owner = schedule.shares(@frame, strip)[0].owner
+  while owner != asked {
+    @take_away(:display, Share { owner, block: strip })
+    owner = (owner + 1) % @frame.layers
+  }
+}
+
+// Whether all of this work goes into blocks that were taken away from the node.
+fn Ledger.was_taken_from(self, node: NodeId, work: Block) -> Bool {
+  taken = @taken_from.get(node) else return false
+  every pixel in work.region.start..work.region.end {
+    taken.any(block => block.depths.contains(work.depths) and block.region.has(pixel))
+  }
+}
+
 fn Ledger.enter_work(edit self, maker: NodeId, made: Block) {
   expect @has_inputs(maker, made)
   for depths, holdings in @by_depths {
     if depths.start > made.depths.start or depths.end < made.depths.end { continue }
     for holding in holdings {
-      overlap =
-        min(holding.region.end, made.region.end) - max(holding.region.start, made.region.start)
-      if overlap <= 0 { continue }
+      start = max(holding.region.start, made.region.start)
+      end = min(holding.region.end, made.region.end)
+      if end <= start { continue }
 
       @repeats.push(Repeat {
         maker,
         made,
         holder: holding.holder,
         held: Block { depths, region: holding.region },
-        was_maker_given_up_on: @given_up_on.has(maker),
         was_holder_given_up_on: @given_up_on.has(holding.holder),
+        was_taken_from_maker: @was_taken_from(maker, Block { ..made, region: Span { start, end } }),
       })
     }
   }
@@ -69,11 +124,31 @@ fn Ledger.enter_work(edit self, maker: NodeId, made: Block) {
   @add(maker, made)
 }
 
-fn Ledger.enter(edit self, activity: Activity) {
-  for event in activity.turn.events {
-    if event.action is :gave_up_on(silent) { @given_up_on.add(silent) }
+fn Ledger.enter_takeovers(edit self, turn: Turn) {
+  for event in turn.events {
+    if event.action is :heard_again(node) { @missing.swap_remove((turn.actor, node)) }
+    if event.action is :gave_up_on(silent) {
+      @given_up_on.add(silent)
+      @missing.add((turn.actor, silent))
+    }
+
+    if event.action is :rebuilt(share) and turn.actor is :node(taker) {
+      @take_away(turn.actor, share)
+      @enter_need(taker, share.block)
+    }
   }
 
+  for envelope in turn.outbox {
+    (:ask(block), :node(asked)) = (envelope.message, envelope.to) else continue
+    match turn.actor {
+      :node(taker) => @enter_need(taker, block)
+      :display => @enter_strip_request(asked, block)
+    }
+  }
+}
+
+fn Ledger.enter(edit self, activity: Activity) {
+  @enter_takeovers(activity.turn)
   :node(id) = activity.turn.actor else return
   for envelope in activity.inbox {
     if envelope.message is :piece(piece) { @add(id, piece.block) }
@@ -113,9 +188,31 @@ fn Ledger.expect_on_shelves(self, run: Recording) {
   }
 }
 
-pub fn repeated_work(run: Recording) -> List<Repeat> {
-  var ledger = Ledger {}
+pub fn repeated_work(frame: Scene, run: Recording) -> List<Repeat> {
+  var ledger = Ledger { frame }
   for activity in run.activities { ledger.enter(activity) }
   ledger.expect_on_shelves(run)
   ledger.repeats
+}
+
+fn Ledger.enter_actions(edit self, actor: Address, actions: [Action]) {
+  var turn = Turn { now: 0, actor }
+  for action in actions { turn.note(action) }
+  @enter(Activity { inbox: [], turn })
+}
+
+test "a node that was taken for crashed is only excused the work that was taken from it" {
+  // Node 0 stands in for nodes 1 and 2, on pixels that are its own in every round.
+  region = Span { start: 0, end: 2 }
+  own = Share { owner: 1, block: Block { depths: Span { start: 1, end: 2 }, region } }
+  other = Share { owner: 2, block: Block { depths: Span { start: 2, end: 3 }, region } }
+  var ledger = Ledger { frame: Scene { width: 8, height: 1, layers: 4 } }
+  ledger.enter_actions(:node(0), [:gave_up_on(1), :gave_up_on(2), :rebuilt(own), :rebuilt(other)])
+
+  // Node 3 has the rest of node 1's layer, though it never gave up on node 1.
+  rest = Block { ..own.block, region: Span { start: 2, end: 8 } }
+  ledger.enter_actions(:node(3), [:rebuilt(Share { owner: 1, block: rest })])
+
+  ledger.enter_actions(:node(1), [:made(own.block), :rebuilt(other), :made(rest)])
+  expect ledger.repeats.map(repeat => repeat.is_excused()) == [true, false, false]
 }

@@ -103,7 +103,7 @@ fn audited(setup: Setup) -> List<audit.Repeat> {
   }
 
   expect recorded.events() == outcome.events
-  audit.repeated_work(recorded)
+  audit.repeated_work(setup.frame, recorded)
 }
 
 // With this much, no live node is given up on at the losses that are used below.
@@ -155,7 +155,7 @@ type HeavyLoss = Int where 0 <= it <= 70
 type ShortPatience = Int where 1 <= it <= 3
 type NarrowWidth = Int where 1 <= it <= 20
 
-test "when live nodes are taken for crashed, work is only repeated if it involves one of them" (
+test "work is only repeated if its holder was taken for crashed, or it was taken from its maker" (
   layers: ManyNodes,
   width: NarrowWidth,
   planned: List<PlannedCrash>,
@@ -169,9 +169,7 @@ test "when live nodes are taken for crashed, work is only repeated if it involve
   })
 
   setup = Setup { frame: Scene { width, height: 3, layers }, seed, loss, patience, crashes }
-  for repeat in audited(setup) {
-    expect repeat.was_maker_given_up_on or repeat.was_holder_given_up_on
-  }
+  expect audited(setup).filter(repeat => not repeat.is_excused()) == []
 }
 
 test "a node that was taken for crashed carries on, even where its stand-in got there first" {
@@ -180,7 +178,24 @@ test "a node that was taken for crashed carries on, even where its stand-in got 
   setup = Setup { frame, seed: 5, loss: 30, patience: 2, crashes: [Crash { node: 1, tick: 4 }] }
   repeats = audited(setup)
   expect repeats.map(repeat => (repeat.maker, repeat.holder)) == [(2, 0), (2, 0), (2, 0)]
-  expect repeats.all(repeat => repeat.was_maker_given_up_on and not repeat.was_holder_given_up_on)
+  expect repeats.all(repeat => repeat.was_taken_from_maker and not repeat.was_holder_given_up_on)
+}
+
+test "a node that the display passed over may repeat the work when it's asked after all" {
+  // Node 0's strip falls to node 1, but the display has given up on it, and asks node 2 until it
+  // hears from node 1 again.
+  frame = Scene { width: 8, height: 1, layers: 3 }
+  setup = Setup { frame, seed: 12, loss: 30, patience: 2, crashes: [Crash { node: 0, tick: 4 }] }
+  repeats = audited(setup).filter(repeat => not repeat.was_holder_given_up_on)
+  expect repeats.map(repeat => (repeat.maker, repeat.holder)) == [(1, 2)]
+  expect repeats[0].was_taken_from_maker
+}
+
+test "a node finishes work that was taken from it, even once it's been sent a strip that has it" {
+  frame = Scene { width: 8, height: 2, layers: 5 }
+  repeats = audited(Setup { frame, seed: 139, loss: 30, patience: 1 })
+  expect repeats.any(repeat => repeat.maker == repeat.holder)
+  expect repeats.all(repeat => repeat.is_excused())
 }
 
 test "a node that crashes in mid-swap has only its kept half rendered again" {
