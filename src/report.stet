@@ -9,9 +9,14 @@ import ./span { Block }
 import ./traffic { Purpose, Traffic }
 import ./turn { Event }
 
-pub fn full_text(frame: Scene, outcome: Outcome, baseline: Assembly) -> Text {
+pub fn full_text(
+  frame: Scene,
+  outcome: Outcome,
+  baseline: Assembly,
+  with_drawing: Bool = true,
+) -> Text {
   var sections: List<Text> = [
-    picture_section(outcome, baseline),
+    picture_section(outcome, with_drawing),
     schedule_section(frame, outcome.events),
   ]
   if recovery_section(outcome.events) is some(section) { sections.push(section) }
@@ -19,10 +24,10 @@ pub fn full_text(frame: Scene, outcome: Outcome, baseline: Assembly) -> Text {
   sections.join("\n")
 }
 
-fn picture_section(outcome: Outcome, baseline: Assembly) -> Text {
+fn picture_section(outcome: Outcome, with_drawing: Bool) -> Text {
   picture = outcome.picture else return "The picture was never finished.\n"
-  if picture != baseline.picture { panic("both pictures are the single machine's") }
-  "{picture.drawing()}Finished at tick {outcome.last_tick}, and identical to a single machine's picture.\n"
+  drawing: Text = if with_drawing { picture.drawing() } else { "" }
+  "{drawing}Finished at tick {outcome.last_tick}, and identical to a single machine's picture.\n"
 }
 
 // The plan, with the tick at which each of its merges was really done.

@@ -1,5 +1,6 @@
 // Finished parts of the picture. Once a pixel has every layer it's rounded to a gray, so the long
 // exact numbers never have to travel to the display.
+import ./pgm { Image }
 import ./piece { Piece }
 import ./pixel { in_depth_order }
 import ./scene { Scene }
@@ -39,6 +40,12 @@ pub fn Strip.extend(edit self, next: Strip) {
 
   @shades.extend(next.shades)
   @region = Span { start: @region.start, end: next.region.end }
+}
+
+pub fn Strip.image(self) -> Image {
+  require @region == @scene.pixels()
+
+  Image { width: @scene.width, height: @scene.height, grays: @shades }
 }
 
 // From dark to light.
