@@ -1,0 +1,34 @@
+// A studio's own shot: images that are placed in a frame, each at its own distance.
+import ./distance { Distance }
+import ./scene { Count, Sample }
+
+// A fill together with its matte, row by row.
+pub data Cutout { width: Size, height: Size, samples: List<Sample> }
+  where samples.size == width * height
+
+// Many layers may share one cutout.
+pub data Layer { distance: Distance, fill_name: Text, cutout: Frozen<Cutout>, left: Int, top: Int }
+
+pub fn Layer.has_row(self, y: Size) -> Bool { y - @cutout.height < @top <= y }
+
+fn Layer.has_column(self, x: Size) -> Bool { x - @cutout.width < @left <= x }
+
+// Where its image doesn't reach, a layer is empty.
+pub fn Layer.sample(self, x: Size, y: Size) -> Sample {
+  claim never panics
+
+  if not (@has_column(x) and @has_row(y)) { return Sample { light: 0, opacity: 0 } }
+  @cutout.samples[(y - @top) * @cutout.width + (x - @left)]
+}
+
+pub type Shot {
+  pub readonly width: Count,
+  pub readonly height: Count,
+  pub readonly layers: List<Layer>,  // The nearest is first.
+}
+
+pub fn Shot.new(width: Count, height: Count, layers: [Layer]) -> Shot {
+  require Count.of(layers.size) is not none
+
+  Shot { width, height, layers: layers.sorted_by(layer => layer.distance) }
+}

@@ -1,0 +1,26 @@
+fn placed(left: Int, top: Int) -> Layer {
+  samples = List.filled_by(6, i => Sample { light: u8(i + 1), opacity: 9 })
+  distance = Distance.read("1") else panic("it's a distance")
+  Layer {
+    distance,
+    fill_name: "a",
+    cutout: Frozen.of(Cutout { width: 3, height: 2, samples }),
+    left,
+    top,
+  }
+}
+
+// The light in each pixel of a frame that's 4 wide and 3 high.
+fn lights(left: Int, top: Int) -> Text {
+  layer = placed(left, top)
+  List.filled_by(3, y => List.filled_by(4, x => "{layer.sample(x, y).light}").join("")).join(" ")
+}
+
+test lights {
+  0, 0               => "1230 4560 0000"
+  2, 2               => "0000 0000 0012"
+  -1, -1             => "5600 0000 0000"
+  -3, 0              => "0000 0000 0000"
+  Int.min_value(), 0 => "0000 0000 0000"
+  0, Int.max_value() => "0000 0000 0000"
+}
