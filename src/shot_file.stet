@@ -1,0 +1,143 @@
+// Reads a shot file and the images that it names, and stops at the first line that's at fault.
+import io
+import system
+import ./distance { Distance, is_digits }
+import ./pgm { Image }
+import ./scene { Count, Sample }
+import ./shot { Cutout, Layer, Shot }
+
+pub data Fault { message: Text }
+
+data LayerLine { distance: Distance, fill: Text, matte: Text, left: Int, top: Int }
+
+fn parse_frame(words: [Str]) -> (Count, Count) {
+  ["frame", width, height] = words else fail Fault { message: "expected `frame WIDTH HEIGHT`" }
+  (parse_side(width), parse_side(height))
+}
+
+fn parse_side(word: Str) -> Count {
+  if word.parse_digits(10) is some(number) and Count.of(number) is some(side) { return side }
+  fail Fault { message: "the width and the height must be from 1 to 65,535" }
+}
+
+fn parse_layer(words: [Str]) -> LayerLine {
+  (distance, fill, matte, left, top) = match words {
+    ["layer", distance, fill, matte] => (distance, fill, matte, "0", "0")
+    ["layer", distance, fill, matte, left, top] => (distance, fill, matte, left, top)
+    else => fail Fault { message: "expected `layer DISTANCE FILL MATTE [X Y]`" }
+  }
+
+  LayerLine {
+    distance: parse_distance(distance),
+    fill,
+    matte,
+    left: parse_offset(left),
+    top: parse_offset(top),
+  }
+}
+
+fn parse_distance(word: Str) -> Distance {
+  Distance.read(word) else fail Fault { message: "the distance must be a number like 9 or 10.25" }
+}
+
+fn parse_offset(word: Str) -> Int {
+  if not is_digits(word.trim_prefix("-")) {
+    fail Fault { message: "X and Y must be whole numbers" }
+  }
+
+  // An offset that's too long for an Int puts all of any image outside the frame, as this does.
+  word.to_int() else Int.max_value()
+}
+
+// Shots often share images, so a name may lead out of the shot's folder.
+fn read_image(folder: Path, name: Str) -> Image {
+  path: Text = if name.starts_with("/") { name } else { "{folder}/{name}" }
+  file = io.read(system.any_path(path)) catch e {
+    fail Fault { message: "can't read {name}: {e.reason}" }
+  }
+
+  pgm.decode(file) catch flaw { fail Fault { message: "{name} {flaw.message}" } }
+}
+
+fn read_cutout(folder: Path, line: LayerLine) -> Cutout {
+  (fill, matte) = (read_image(folder, line.fill), read_image(folder, line.matte))
+  (width, height) = (fill.width, fill.height)
+  if (matte.width, matte.height) != (width, height) {
+    fail Fault {
+      message: "{line.fill} is {width}x{height}, but {line.matte} is {matte.width}x{matte.height}",
+    }
+  }
+
+  var samples = List<Sample>()
+  for i, light in fill.grays {
+    opacity = matte.grays[i]
+    if light > opacity {
+      position = "x {i % width}, y {i / width}"
+      fail Fault { message: "{line.fill} is brighter than its matte {line.matte} at {position}" }
+    }
+
+    samples.push(Sample { light, opacity })
+  }
+
+  Cutout { width, height, samples }
+}
+
+// What the lines so far have said.
+type Draft {
+  frame: (Count, Count)? = none,
+  layers: List<Layer> = [],
+  line_numbers: Map<Distance, Int> = Map(),
+  cutouts: Map<(Text, Text), Frozen<Cutout>> = Map(),  // The key is a fill's name and a matte's.
+}
+
+const blanks = ascii_set(" \t")
+
+fn Draft.add_line(edit self, folder: Path, bytes: [u8], line_number: Int) {
+  content = bytes.trim_chars(blanks)
+  if content.is_empty() or content.starts_with("#") { return }
+
+  text = content.utf8() else fail Fault { message: "the line isn't UTF-8" }
+  words = text.split_in(blanks).filter(word => not word.is_empty())
+  if @frame is none {
+    @frame = parse_frame(words)
+  } else {
+    @add_layer(folder, parse_layer(words), line_number)
+  }
+}
+
+fn Draft.add_layer(edit self, folder: Path, line: LayerLine, line_number: Int) {
+  if Count.of(@layers.size + 1) is none {
+    fail Fault { message: "a shot has at most 65,535 layers" }
+  }
+
+  if @line_numbers.get(line.distance) is some(earlier) {
+    fail Fault { message: "the distance is the same as on line {earlier}" }
+  }
+
+  names = (line.fill, line.matte)
+  if not @cutouts.has(names) { @cutouts[names] = Frozen.of(read_cutout(folder, line)) }
+  @line_numbers[line.distance] = line_number
+  @layers.push(Layer {
+    distance: line.distance,
+    fill_name: line.fill,
+    cutout: @cutouts[names],
+    left: line.left,
+    top: line.top,
+  })
+}
+
+// The images are relative to `folder`.
+pub fn read(file: Path, folder: Path) -> Shot {
+  contents = io.read(file) catch e { fail Fault { message: "{e.reason}" } }
+  var draft = Draft {}, line_number = 0
+  for line in contents.split('\n') {
+    line_number += 1
+    draft.add_line(folder, line.strip_suffix("\r") else line, line_number) catch fault {
+      fail Fault { message: "line {line_number}: {fault.message}" }
+    }
+  }
+
+  (width, height) = draft.frame else fail Fault { message: "there's no `frame` line" }
+  if draft.layers.is_empty() { fail Fault { message: "there's no `layer` line" } }
+  Shot.new(width, height, draft.layers)
+}

@@ -1,0 +1,66 @@
+import system { FakeDisk }
+
+with Fs, Disk, FileInfo, FileControl = FakeDisk.new()
+
+fn shot_of(contents: [u8]) -> Shot {
+  for (name, text) in [
+    ("a", "P2 2 2 255 10 20 0 0"),
+    ("m", "P2 2 2 255 30 20 0 9"),
+    ("glow", "P2 2 2 255 10 20 1 0"),
+    ("wide", "P2 4 1 255 30 20 0 9"),
+    ("deep", "P2 2 2 256 30 20 0 9"),
+  ] {
+    Fs.files[name] = copy text.bytes
+  }
+
+  Fs.files["shot"] = copy contents
+  read("shot", ".")
+}
+
+test "layers are read with their places, and sorted by distance" {
+  found = shot_of(concat([
+    "# caf",
+    [0xe9],
+    "\r\n\r\n frame\t6  65535 \r\nlayer 10 a m -2 7\n \t\n  # near\nlayer\t9.5 ./m m",
+  ]))
+  expect (found.width, found.height) == (6, 65_535)
+  expect found.layers.map(layer => "{layer.fill_name} {layer.left} {layer.top}")
+    == ["./m 0 0", "a -2 7"]
+  expect found.layers[1].cutout.samples[0] == Sample { light: 10, opacity: 30 }
+}
+
+test "an image may be any distance outside the frame" {
+  far = "9".repeat(30)
+  place = each("{far} 0", "0 -{far}")
+  expect shot_of("frame 2 2\nlayer 1 a m {place}").layers[0].sample(0, 0).opacity == 0
+}
+
+fn fault_in(contents: Str) -> Text {
+  _ = shot_of(contents) catch fault { return fault.message }
+  "no fault"
+}
+
+test fault_in {
+  "# empty"                  => "there's no `frame` line"
+  "frame 1 1"                => "there's no `layer` line"
+  "\nlayer 1 a m\nframe 1 1" => "line 2: expected `frame WIDTH HEIGHT`"
+  "frame 1 1 # small"        => "line 1: expected `frame WIDTH HEIGHT`"
+  "frame 0 1"                => "line 1: the width and the height must be from 1 to 65,535"
+  "frame 1 65536"            => "line 1: the width and the height must be from 1 to 65,535"
+}
+
+fn fault_in_line(line: Str) -> Text { fault_in("frame 1 1\nlayer 2.5 a m\n# next\n{line}\nworse") }
+
+test fault_in_line {
+  "frame 1 1"          => "line 4: expected `layer DISTANCE FILL MATTE [X Y]`"
+  "layer 1 a m 0"      => "line 4: expected `layer DISTANCE FILL MATTE [X Y]`"
+  "layer -1 a m"       => "line 4: the distance must be a number like 9 or 10.25"
+  "layer 02.50 a m"    => "line 4: the distance is the same as on line 2"
+  "layer 1 a m 0 1.5"  => "line 4: X and Y must be whole numbers"
+  "layer 1 a m --1 0"  => "line 4: X and Y must be whole numbers"
+  "layer 1 a gone"     => "line 4: can't read gone: no such file or folder"
+  "layer 1 a deep"     => "line 4: deep needs a maximum of 255"
+  "layer 1 a wide"     => "line 4: a is 2x2, but wide is 4x1"
+  "layer 1 glow m 9 9" => "line 4: glow is brighter than its matte m at x 0, y 1"
+  "layer 1 m a"        => "line 4: m is brighter than its matte a at x 0, y 0"
+}
