@@ -3,6 +3,7 @@
 import ./pixel { Pixel, adjoining_ranges_merge, in_depth_order, layer_at }
 import ./scene { Scene }
 import ./span { Block, Span }
+import ./stack
 
 pub type Piece {
   pub readonly scene: Scene,
@@ -17,15 +18,17 @@ pub type Piece {
       == in_depth_order(@scene, @block.region.start + i, @block.depths.start, @block.depths.end)
   }
 
-// Renders a region of one layer.
+// Renders a region of one slice.
 pub fn Piece.render(scene: Scene, block: Block) -> Piece {
   require block.depths.length() == 1, scene.depths().contains(block.depths)
   require scene.pixels().contains(block.region)
   claim result.scene == scene and result.block == block
 
-  pixels = List.filled_by(block.region.length(), i => {
-    Pixel.of(scene.sample(block.depths.start, block.region.start + i))
-  })
+  (depth, region) = (block.depths.start, block.region)
+  pixels = match scene.shot {
+    some(shot) => stack.render(shot.slice(depth, scene.layers), scene.width, region)
+    none => List.filled_by(region.length(), i => Pixel.of(scene.sample(depth, region.start + i)))
+  }
 
   Piece { scene, block, pixels }
 }

@@ -2,6 +2,7 @@
 // difference how layers are grouped, as long as they stay in order.
 import big { Nat }
 import ./scene { Sample, Scene }
+import ./stack { composite }
 
 // Some layers give off `light / scale`, and let `through / scale` of what's behind them pass.
 pub spec data Fractions { light: Int, through: Int, scale: Int }
@@ -32,7 +33,8 @@ pub spec fn layer_at(scene: Scene, pixel: Int, depth: Int) -> Fractions {
     return nothing()
   }
 
-  fractions_of(scene.sample(depth, pixel))
+  shot = scene.shot else return fractions_of(scene.sample(depth, pixel))
+  composite(shot.slice(depth, scene.layers), pixel % scene.width, pixel / scene.width)
 }
 
 // What a single machine gets for a pixel: it takes each layer from `near` up to `far` once, in

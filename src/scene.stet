@@ -1,13 +1,19 @@
 // The studio's scene, and the renderer that turns one slice of it into a layer. A chimney smokes in
 // front of the moon, and the smoke drifts toward the camera, passing behind a water tower and in
-// front of a pylon.
+// front of a pylon. A shot may take its place.
+import ./shot { Shot }
 import ./span { Span }
 
 // The upper limit only keeps the arithmetic from overflowing.
 pub type Count = Int where 1 <= it <= 65_535
 
-// One frame, cut into `layers` slices of equal thickness.
-pub data Scene { width: Count, height: Count, layers: Count }
+// One frame, cut into `layers` slices, one for each node. The built-in scene's are equally thick,
+// and a shot's each have any number of the shot's own layers.
+pub data Scene { width: Count, height: Count, layers: Count, shot: Frozen<Shot>? = none }
+
+pub fn Scene.of_shot(take shot: Shot, slices: Count) -> Scene {
+  Scene { width: shot.width, height: shot.height, layers: slices, shot: Frozen.of(shot) }
+}
 
 pub fn Scene.pixels(self) -> Span { Span { start: 0, end: @width * @height } }
 
@@ -104,7 +110,7 @@ fn Sample.flattened_over(self, back: Sample) -> Sample {
   }
 }
 
-// Renders one pixel of one layer. Outside the frame there's nothing.
+// Renders one pixel of one layer of the built-in scene. Outside the frame there's nothing.
 pub fn Scene.sample(self, depth: Size, pixel: Size) -> Sample {
   claim never panics
 

@@ -32,3 +32,10 @@ pub fn Shot.new(width: Count, height: Count, layers: [Layer]) -> Shot {
 
   Shot { width, height, layers: layers.sorted_by(layer => layer.distance) }
 }
+
+// The layers that one node has, when the shot is divided among `nodes`. There may be none.
+pub fn Shot.slice(self, node: Size, nodes: Count) -> [Layer] {
+  require node < nodes
+
+  @layers[node * @layers.size / nodes..(node + 1) * @layers.size / nodes]
+}

@@ -10,7 +10,15 @@ const header_bytes = 16
 // Empty pixels aren't sent. Each run of other pixels begins with its offset and its length.
 const run_bytes = 4
 
+// A single slice counts as merged if it has several of a shot's layers.
+fn is_merged(piece: Piece) -> Bool {
+  (scene, depths) = (piece.scene, piece.block.depths)
+  depths.length() > 1
+    or (scene.shot is some(shot) and shot.slice(depths.start, scene.layers).size > 1)
+}
+
 fn piece_bytes(piece: Piece) -> Int {
+  has_lengths = is_merged(piece)
   var total = 0, is_in_run = false
   for pixel in piece.pixels {
     digits = pixel.bytes_per_number()
@@ -19,7 +27,7 @@ fn piece_bytes(piece: Piece) -> Int {
       total += 2 * digits  // Its light, and what it lets through.
 
       // In a merged piece it also says how long those are, which gives its scale.
-      if piece.block.depths.length() > 1 {
+      if has_lengths {
         total += if digits < 128 { 1 } else { 2 }
       }
     }

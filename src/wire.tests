@@ -2,7 +2,7 @@
 // pixels that the message holds.
 import big { Nat }
 import ./message { Message }
-import ./scene { Scene }
+import ./scene { Sample, Scene }
 import ./span { Block }
 
 // How many bytes it takes to write 255 to the power of `layers`.
@@ -12,13 +12,17 @@ fn number_bytes(layers: Int) -> Int {
   (scale.bit_length() + 7) / 8
 }
 
-fn layers_that_show(frame: Scene, block: Block, pixel: Size) -> Int {
-  var layers = 0
-  for depth in block.depths.start..block.depths.end {
-    if frame.sample(depth, pixel).opacity > 0 { layers += 1 }
-  }
+fn samples_at(frame: Scene, block: Block, pixel: Size) -> List<Sample> {
+  (near, far) = (block.depths.start, block.depths.end)
+  shot = frame.shot else return List.filled_by(far - near, i => frame.sample(near + i, pixel))
+  count = shot.layers.size
+  shot.layers[near * count / frame.layers..far * count / frame.layers].map(
+    layer => layer.sample(pixel % frame.width, pixel / frame.width)
+  )
+}
 
-  layers
+fn layers_that_show(frame: Scene, block: Block, pixel: Size) -> Int {
+  samples_at(frame, block, pixel).count(sample => sample.opacity > 0)
 }
 
 fn block_bytes(frame: Scene, block: Block) -> Int {
@@ -27,12 +31,13 @@ fn block_bytes(frame: Scene, block: Block) -> Int {
     i => layers_that_show(frame, block, block.region.start + i),
   )
 
+  is_one_layer = block.depths.length() == 1 and samples_at(frame, block, 0).size <= 1
   var total = 0
   for run in counts.split_where(layers => layers == 0) {
     if not run.is_empty() { total += 4 }
     for layers in run {
       size = number_bytes(layers)
-      prefix = if block.depths.length() == 1 { 0 } else if size <= 127 { 1 } else { 2 }
+      prefix = if is_one_layer { 0 } else if size <= 127 { 1 } else { 2 }
       total += prefix + size + size
     }
   }
