@@ -1,44 +1,71 @@
 // The command, which reads its options, runs the simulation and prints what happened.
 import cli
 import io
+import system { unquoted_line }
 import ./central
 import ./crash { Crash }
 import ./network { LossPercent }
 import ./report
 import ./requests { Patience, default_patience }
 import ./scene { Count, Scene }
+import ./shot_file
 import ./simulation { Setup }
 import ./strip { Strip }
 
 // Simulates render nodes that combine translucent layers by swapping pieces of the picture.
 data Options {
-  nodes: Count = 6,  // how many render nodes there are, each with one layer
-  width: Count = 76,  // the picture's width in characters
-  height: Count = 24,  // the picture's height in lines
-  loss: LossPercent = 0,  // the percentage of messages that are lost
-  crashes: List<Crash>,  // crash a node at a tick
+  shot: cli.File?,                        // composite this shot in place of the built-in scene
+  nodes: Count?,                          // how many render nodes, if not 6 or one per layer
+  width: Count?,                          // the built-in scene's width in pixels, if not 76
+  height: Count?,                         // the built-in scene's height in pixels, if not 24
+  loss: LossPercent = 0,                  // the percentage of messages that are lost
+  crashes: List<Crash>,                   // crash a node at a tick
   patience: Patience = default_patience,  // give up on a node after this many unanswered requests
-  seed: Int = 1,  // chooses what the network does
-  output: cli.FileOrDash?,  // write the picture as PGM, or with -, print it in place of the report
+  seed: Int = 1,                          // chooses what the network does
+  output: cli.FileOrDash?,                // write the picture as plain PGM
 }
-  where crashes.all(crash => crash.node < nodes),
-    "--crash names a node that doesn't exist (the first is 0)"
+  where shot is none or (width is none and height is none),
+    "--width and --height can't be used with --shot, which has its own size"
 
 Options is cli.Cli {
+  shot as "--shot FILE",
   nodes as "-n --nodes",
   loss as "--loss PERCENT",
   crashes as "--crash NODE@TICK",
   output as "--output FILE"
 }
 
-// Prints the picture if there's no file. A file is replaced all at once, or not at all.
-fn write_picture(picture: Strip, file: Path?) {
-  io.save_or_print(file, add => add(picture.image().plain_text()))
+fn load_scene(options: Options) -> Scene {
+  if options.shot is some(file) {
+    shot = shot_file.read(file.path())
+    nodes = options.nodes else Count(shot.layers.size)
+    return Scene.of_shot(shot, nodes)
+  }
+
+  Scene {
+    width: options.width else 76,
+    height: options.height else 24,
+    layers: options.nodes else 6,
+  }
+}
+
+// A file is replaced all at once, or not at all.
+fn write_picture(picture: Strip, output: cli.FileOrDash) {
+  io.save_or_print(output.path(), add => add(picture.image().plain_text()))
 }
 
 fn main() -> u8 {
   options = cli.read<Options>("layers") catch e { return cli.report(e) }
-  frame = Scene { width: options.width, height: options.height, layers: options.nodes }
+  frame = load_scene(options) catch fault {
+    return io.report(2, "layers: {unquoted_line(fault.message)}")
+  }
+
+  if options.crashes.any(crash => crash.node >= frame.layers) {
+    return cli.report(
+      cli.invalid("layers", "--crash names a node that doesn't exist (the first is 0)")
+    )
+  }
+
   setup = Setup {
     frame,
     seed: options.seed,
@@ -53,7 +80,7 @@ fn main() -> u8 {
   if outcome.picture is some(picture) {
     if picture != baseline.picture { panic("both pictures are the single machine's") }
     if options.output is some(output) {
-      write_picture(picture, output.path()) catch e {
+      write_picture(picture, output) catch e {
         exit_code = io.report(3, "layers: the picture couldn't be written: {e}")
       }
     }

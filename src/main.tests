@@ -134,3 +134,99 @@ test "whatever fails, the output file is the old one or the whole picture" with 
     check_all_or_nothing("-n 2 --width 12 --height 5 --output out.pgm")
   })
 }
+
+const yard = embed "../test/yard/"
+const yard_crash_report: [u8] = embed "../test/yard_crash.out"
+const yard_four_nodes_report: [u8] = embed "../test/yard_four_nodes.out"
+const yard_saved_report: [u8] = embed "../test/yard_saved.out"
+
+fn with_yard(body: fn()) {
+  with_tool(() => {
+    for (name, contents) in yard { write_file("yard/{name}", contents) }
+    body()
+  })
+}
+
+test "the whole report of a shot, with a crash or with an empty slice" with scenarios {
+  with_yard(() => {
+    expect run_command("--shot yard/yard.shot --crash 1@4")
+      == CommandResult { stdout: yard_crash_report.utf8_lossy() }
+    expect run_command("--shot yard/yard.shot --nodes 4")
+      == CommandResult { stdout: yard_four_nodes_report.utf8_lossy() }
+  })
+}
+
+test "a saved picture can be the fill of another shot" with scenarios {
+  with_yard(() => {
+    write_file("again.shot", "frame 6 3\nlayer 0 out.pgm solid.pgm\n")
+    write_file(
+      "solid.pgm",
+      "P2\n6 3\n255\n255 255 255 255 255 255\n255 255 255 255 255 255\n255 255 255 255 255 255\n",
+    )
+    write_file("out.pgm", "an older picture\n")
+    expect run_command("--shot yard/yard.shot --nodes 2 --output out.pgm")
+      == CommandResult { stdout: yard_saved_report.utf8_lossy() }
+    expect run_command("--shot again.shot --output -") == CommandResult {
+      stdout: "P2\n6 3\n255\n30 0 185 240 0 0\n81 111 70 220 100 110\n120 130 210 200 160 0\n",
+    }
+  })
+}
+
+test "thin layers at close distances give exact grays, despite losses and a crash" with scenarios {
+  lines = [
+    "frame 4 1", "layer\t10.25\tthin.pgm\tthin_matte.pgm", "layer\t2\tthin.pgm\tthin_matte.pgm",
+    "layer\t10.3\traw.pgm\traw_matte.pgm", "layer\t100\tthin.pgm\tthin_matte.pgm",
+    "layer\t0.5\tthin.pgm\tthin_matte.pgm", "layer\t10.250000000000000001\traw.pgm\traw_matte.pgm",
+    "layer\t7\tthin.pgm\tthin_matte.pgm",
+  ]
+  with_tool(() => {
+    write_file("haze.shot", lines.join("\r\n") + "\r\n")
+    write_file("thin.pgm", "P2 # thin haze\n4 1\n# its maximum\n255\n1 2\n3 7\n")
+    write_file("thin_matte.pgm", "P2 4 1 255 40 25 90 13\n")
+    write_file("raw.pgm", "P5\n# raw\n4 1\n255\n #0A")
+    write_file("raw_matte.pgm", "P5 4 1 255\nAZdz")
+    faults = each("--nodes 3 --loss 30 --crash 0@3", "--crash 6@0")
+    expect run_command("--shot haze.shot {faults} --output -")
+      == CommandResult { stdout: "P2\n4 1\n255\n32 46 21 108\n" }
+  })
+}
+
+test "a shot that's at fault is refused, and so are options that don't fit it" with scenarios {
+  (arguments, complaint) = each(
+    ("tie.shot", "tie.shot: line 4: the distance is the same as on line 2"),
+    ("bright.shot --output -", "line 3: glow.pgm is brighter than its matte m.pgm at x 1, y 0"),
+    ("gone.shot --output out.pgm", "gone.shot: no such file or folder"),
+    ("yard/yard.shot --width 76", "--width"),
+    ("yard/yard.shot --height 3", "--height"),
+    ("yard/yard.shot --crash 3@0", "--crash"),
+    ("yard/yard.shot --nodes 2 --crash 2@0", "--crash"),
+  )
+  with_yard(() => {
+    write_file("a.pgm", "P2 2 1 255 10 20\n")
+    write_file("m.pgm", "P2 2 1 255 30 20\n")
+    write_file(
+      "tie.shot",
+      "frame 2 1\nlayer 2.5 a.pgm m.pgm\n# the same distance again\nlayer 2.50 a.pgm m.pgm\n",
+    )
+    write_file("glow.pgm", "P2 2 1 255 10 21\n")
+    write_file("bright.shot", "frame 1 1\nlayer 1 a.pgm m.pgm\nlayer 2 glow.pgm m.pgm\n")
+    result = run_command("--shot {arguments}")
+    expect result.exit_code == 2 and result.stdout == "" and result.stderr.contains(complaint)
+    expect read_file("out.pgm") is none
+  })
+}
+
+test "a shot may use the images of another folder" with scenarios {
+  with_yard(() => {
+    write_file("other/a.shot", "frame 2 1\nlayer 1 ../yard/wall.pgm ../yard/wall_matte.pgm\n")
+    expect run_command("--shot other/a.shot --output -")
+      == CommandResult { stdout: "P2\n2 1\n255\n60 70\n" }
+  })
+}
+
+test "without a shot, there are six nodes and the picture is 76 by 24" with scenarios {
+  with_tool(() => {
+    expect run_command("") == run_command("--nodes 6 --width 76 --height 24")
+    expect run_command("--crash 6@0").exit_code == 2
+  })
+}

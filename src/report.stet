@@ -2,8 +2,9 @@
 import unicode
 import ./central { Assembly }
 import ./message { Address, Tick }
-import ./scene { Scene }
+import ./scene { Count, Scene }
 import ./schedule { NodeId }
+import ./shot { Shot }
 import ./simulation { Outcome }
 import ./span { Block }
 import ./traffic { Purpose, Traffic }
@@ -15,10 +16,9 @@ pub fn full_text(
   baseline: Assembly,
   with_drawing: Bool = true,
 ) -> Text {
-  var sections: List<Text> = [
-    picture_section(outcome, with_drawing),
-    schedule_section(frame, outcome.events),
-  ]
+  var sections: List<Text> = [picture_section(outcome, with_drawing)]
+  if frame.shot is some(shot) { sections.push(slices_section(shot, frame.layers)) }
+  sections.push(schedule_section(frame, outcome.events))
   if recovery_section(outcome.events) is some(section) { sections.push(section) }
   sections.push(traffic_section(outcome.traffic, baseline.traffic))
   sections.join("\n")
@@ -28,6 +28,17 @@ fn picture_section(outcome: Outcome, with_drawing: Bool) -> Text {
   picture = outcome.picture else return "The picture was never finished.\n"
   drawing: Text = if with_drawing { picture.drawing() } else { "" }
   "{drawing}Finished at tick {outcome.last_tick}, and identical to a single machine's picture.\n"
+}
+
+fn slices_section(shot: Shot, nodes: Count) -> Text {
+  var section = "Slices\n"
+  for node in 0..nodes {
+    fills = shot.slice(node, nodes).map(layer => layer.fill_name)
+    listed: Text = if fills.is_empty() { "nothing" } else { fills.join(", ") }
+    section.add("node {node}: {listed}\n")
+  }
+
+  section
 }
 
 // The plan, with the tick at which each of its merges was really done.

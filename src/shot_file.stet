@@ -50,7 +50,7 @@ fn parse_offset(word: Str) -> Int {
 }
 
 // Shots often share images, so a name may lead out of the shot's folder.
-fn read_image(folder: Path, name: Str) -> Image {
+fn read_image(folder: Str, name: Str) -> Image {
   path: Text = if name.starts_with("/") { name } else { "{folder}/{name}" }
   file = io.read(system.any_path(path)) catch e {
     fail Fault { message: "can't read {name}: {e.reason}" }
@@ -59,7 +59,7 @@ fn read_image(folder: Path, name: Str) -> Image {
   pgm.decode(file) catch flaw { fail Fault { message: "{name} {flaw.message}" } }
 }
 
-fn read_cutout(folder: Path, line: LayerLine) -> Cutout {
+fn read_cutout(folder: Str, line: LayerLine) -> Cutout {
   (fill, matte) = (read_image(folder, line.fill), read_image(folder, line.matte))
   (width, height) = (fill.width, fill.height)
   if (matte.width, matte.height) != (width, height) {
@@ -92,7 +92,7 @@ type Draft {
 
 const blanks = ascii_set(" \t")
 
-fn Draft.add_line(edit self, folder: Path, bytes: [u8], line_number: Int) {
+fn Draft.add_line(edit self, folder: Str, bytes: [u8], line_number: Int) {
   content = bytes.trim_chars(blanks)
   if content.is_empty() or content.starts_with("#") { return }
 
@@ -105,7 +105,7 @@ fn Draft.add_line(edit self, folder: Path, bytes: [u8], line_number: Int) {
   }
 }
 
-fn Draft.add_layer(edit self, folder: Path, line: LayerLine, line_number: Int) {
+fn Draft.add_layer(edit self, folder: Str, line: LayerLine, line_number: Int) {
   if Count.of(@layers.size + 1) is none {
     fail Fault { message: "a shot has at most 65,535 layers" }
   }
@@ -126,18 +126,23 @@ fn Draft.add_layer(edit self, folder: Path, line: LayerLine, line_number: Int) {
   })
 }
 
-// The images are relative to `folder`.
-pub fn read(file: Path, folder: Path) -> Shot {
-  contents = io.read(file) catch e { fail Fault { message: "{e.reason}" } }
+fn folder_of(file: Path) -> Text {
+  path = file.display()
+  if path.find_last('/') is some(slash) { path[..slash] } else { "." }
+}
+
+pub fn read(file: Path) -> Shot {
+  contents = io.read(file) catch e { fail Fault { message: "{file}: {e.reason}" } }
+  folder = folder_of(file)
   var draft = Draft {}, line_number = 0
   for line in contents.split('\n') {
     line_number += 1
     draft.add_line(folder, line.strip_suffix("\r") else line, line_number) catch fault {
-      fail Fault { message: "line {line_number}: {fault.message}" }
+      fail Fault { message: "{file}: line {line_number}: {fault.message}" }
     }
   }
 
-  (width, height) = draft.frame else fail Fault { message: "there's no `frame` line" }
-  if draft.layers.is_empty() { fail Fault { message: "there's no `layer` line" } }
+  (width, height) = draft.frame else fail Fault { message: "{file}: there's no `frame` line" }
+  if draft.layers.is_empty() { fail Fault { message: "{file}: there's no `layer` line" } }
   Shot.new(width, height, draft.layers)
 }

@@ -14,7 +14,7 @@ fn shot_of(contents: [u8]) -> Shot {
   }
 
   Fs.files["shot"] = copy contents
-  read("shot", ".")
+  read("shot")
 }
 
 test "layers are read with their places, and sorted by distance" {
@@ -36,7 +36,10 @@ test "an image may be any distance outside the frame" {
 }
 
 fn fault_in(contents: Str) -> Text {
-  _ = shot_of(contents) catch fault { return fault.message }
+  _ = shot_of(contents) catch fault {
+    return fault.message.strip_prefix("shot: ") else "no file name"
+  }
+
   "no fault"
 }
 

@@ -1,0 +1,7 @@
+P2
+2 4
+255
+255 255
+255 255
+255 255
+255 255

@@ -1,0 +1,5 @@
+P2
+6 2
+255
+255 255 255 255 255 255
+255 255 255 255 255 0
