@@ -51,10 +51,18 @@ fn load_scene(options: Options) -> Scene {
 
 // A file is replaced all at once, or not at all.
 fn write_picture(picture: Strip, output: cli.FileOrDash) {
+  claim never uses files except [io.save_or_print]
+
   io.save_or_print(output.path(), add => add(picture.image().plain_text()))
 }
 
 fn main() -> u8 {
+  // No file is touched unless the run has finished a picture, and then that's the one that's saved.
+  claim never uses files except [files.read, write_picture]
+  claim before write_picture(picture, _) {
+    any simulation.run(_) returned outcome { outcome.picture == picture }
+  }
+
   options = cli.read<Options>("layers") catch e { return cli.report(e) }
   frame = load_scene(options) catch fault {
     return io.report(2, "layers: {unquoted_line(fault.message)}")

@@ -29,6 +29,10 @@ pub spec fn fractions_of(sample: Sample) -> Fractions {
 
 pub spec fn layer_at(scene: Scene, pixel: Int, depth: Int) -> Fractions {
   opaque
+
+  claim result.light >= 0 and result.through >= 0 and result.scale > 0
+  claim result.light + result.through <= result.scale
+
   if not (scene.pixels().start <= pixel < scene.pixels().end and 0 <= depth < scene.layers) {
     return nothing()
   }
@@ -46,7 +50,7 @@ pub spec fn in_depth_order(scene: Scene, pixel: Int, near: Int, far: Int) -> Fra
   in_depth_order(scene, pixel, near, far - 1).over(layer_at(scene, pixel, far - 1))
 }
 
-proof fn grouping_is_free(a: Fractions, b: Fractions, c: Fractions) {
+pub proof fn grouping_is_free(a: Fractions, b: Fractions, c: Fractions) {
   claim a.over(b).over(c) == a.over(b.over(c))
 }
 

@@ -24,13 +24,31 @@ pub fn Layer.sample(self, x: Size, y: Size) -> Sample {
 pub type Shot {
   pub readonly width: Count,
   pub readonly height: Count,
-  pub readonly layers: List<Layer>,  // The nearest is first.
+  pub readonly layers: List<Layer>,
 }
+  claim 1 <= @layers.size <= 65_535
+
+  // The nearest is first, and no two are at the same distance.
+  claim every i in 1..@layers.size { @layers[i - 1].distance < @layers[i].distance }
+
+pub spec fn has_no_tie(layers: [Layer]) -> Bool { layers.all_distinct(layer => layer.distance) }
 
 pub fn Shot.new(width: Count, height: Count, layers: [Layer]) -> Shot {
   require Count.of(layers.size) is not none
+  proved require has_no_tie(layers)
+  claim is_permutation(result.layers, layers)
 
   Shot { width, height, layers: layers.sorted_by(layer => layer.distance) }
+}
+
+pub proof fn order_of_lines_is_ignored(
+  width: Count,
+  height: Count,
+  a: List<Layer>,
+  b: List<Layer>,
+) {
+  require 1 <= a.size <= 65_535, has_no_tie(a), is_permutation(a, b)
+  claim Shot.new(width, height, a) == Shot.new(width, height, b)
 }
 
 // The layers that one node has, when the shot is divided among `nodes`. There may be none.

@@ -4,7 +4,7 @@ import system
 import ./distance { Distance, is_digits }
 import ./pgm { Image }
 import ./scene { Count, Sample }
-import ./shot { Cutout, Layer, Shot }
+import ./shot { Cutout, Layer, Shot, has_no_tie }
 
 pub data Fault { message: Text }
 
@@ -89,6 +89,8 @@ type Draft {
   line_numbers: Map<Distance, Int> = Map(),
   cutouts: Map<(Text, Text), Frozen<Cutout>> = Map(),  // The key is a fill's name and a matte's.
 }
+  claim has_no_tie(@layers)
+  claim every layer in @layers { @line_numbers.has(layer.distance) }
 
 const blanks = ascii_set(" \t")
 

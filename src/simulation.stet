@@ -7,6 +7,7 @@ import ./node { Node }
 import ./pixel { in_depth_order }
 import ./requests { Patience, default_patience }
 import ./scene { Scene }
+import ./stack { composite, slices_make_the_shot }
 import ./strip { Strip }
 import ./traffic { Traffic }
 import ./turn { Event, Turn }
@@ -105,6 +106,13 @@ pub fn run(setup: Setup) -> Outcome {
       }
   }
 
+  // For a shot, that's the exact composite of all its layers, however many nodes share them.
+  claim if result.picture is some(picture) and setup.frame.shot is some(shot) {
+    every i, shade in picture.shades {
+      shade == composite(shot.layers, i % setup.frame.width, i / setup.frame.width).shade()
+    }
+  }
+
   // A run only ends without a picture if every node has crashed, and their last messages have had
   // time to arrive. That a run does end is only tested.
   claim if result.picture is none {
@@ -113,6 +121,7 @@ pub fn run(setup: Setup) -> Outcome {
     }
   }
 
+  proof slices_make_the_shot(setup.frame)
   var farm = Farm.new(setup), now: Tick = 0
   loop {
     farm.step(now)

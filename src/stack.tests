@@ -2,8 +2,8 @@
 import ./crash { Crash }
 import ./distance { Distance }
 import ./recording
-import ./scene { Sample, Scene }
-import ./shot { Cutout, Shot }
+import ./scene { Sample }
+import ./shot { Cutout }
 import ./simulation { Setup }
 import ./wire
 
