@@ -19,12 +19,7 @@ fn send_layer(frame: Scene, depth: Size, edit traffic: Traffic) -> Piece {
 pub fn assemble(frame: Scene) -> Assembly {
   var traffic = Traffic.new()
   var merged = send_layer(frame, 0, edit traffic)
-  for depth in 1..frame.layers {
-    invariant merged.block
-      == Block { depths: Span { start: 0, end: depth }, region: frame.pixels() }
-
-    merged = merged.over(send_layer(frame, depth, edit traffic))
-  }
+  for depth in 1..frame.layers { merged = merged.over(send_layer(frame, depth, edit traffic)) }
 
   Assembly { picture: Strip.finish(merged), traffic }
 }

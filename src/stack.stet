@@ -1,9 +1,7 @@
 // Renders some of a shot's layers as one slice, with no rounding.
 part proofs/stack
 
-import ./pixel {
-  Fractions, Pixel, fractions_of, grouping_is_free, in_depth_order, layer_at, nothing,
-}
+import ./pixel { Fractions, Pixel, fractions_of, grouping_is_free, in_depth_order, nothing }
 import ./scene { Count, Scene }
 import ./shot { Layer, Shot }
 import ./span { Span }

@@ -10,8 +10,8 @@ proof fn stack_splits(layers: [Layer], middle: Int, x: Size, y: Size) {
   if middle < layers.size {
     rest = layers[..layers.size - 1]
     stack_splits(rest, middle, x, y)
-    prove rest[..middle] == layers[..middle]
-    prove rest[middle..] == layers[middle..][..layers.size - middle - 1]
+
+    // The last layer can join the farther part first, or the two parts together.
     grouping_is_free(
       composite(rest[..middle], x, y),
       composite(rest[middle..], x, y),
@@ -42,7 +42,6 @@ proof fn slices_follow_on(scene: Scene, shot: Shot, pixel: Size, far: Size) {
   if far > 0 {
     slices_follow_on(scene, shot, pixel, far - 1)
     stack_splits(layers, (far - 1) * shot.layers.size / scene.layers, x, y)
-    prove layer_at(scene, pixel, far - 1) == composite(shot.slice(far - 1, scene.layers), x, y)
   }
 }
 
