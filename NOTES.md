@@ -10,6 +10,8 @@ SPEC.md is a short brief. These are the answers that the program gives where it'
   `-n 3 --width 8 --height 1 --loss 30 --patience 2 --crash 0@4 --seed 12`, at tick 39.
 - **May a shot name an image outside its folder?** It may, by `..`, a link or an absolute path, since
   shots often share images. So a shot from a stranger can show any PGM file that its user can read.
+- **May an image have anything after its last gray?** Only whitespace, in a plain one. A spare byte in
+  a raw one is refused, since it may mean that the grays are out of step with the header.
 - **What happens to a crashed node's own layer?** Every node knows the scene, so a survivor renders
   that layer again, but only for the pixels that no surviving partial result covers.
 - **Does a crashed node come back?** No. It loses all that it held, and stays down.
@@ -40,7 +42,13 @@ SPEC.md is a short brief. These are the answers that the program gives where it'
 - `--seed` only changes what the network does. The number of nodes is also the number of slices. Each
   slice of the built-in scene is rounded, so a pixel may be up to 4 of the 256 grays from the unsliced
   scene. Nothing is rounded in a slice of a shot.
-- A shot is refused if two layers have the same distance, or if a fill exceeds its matte anywhere.
+- A refusal names the shot's first faulty line. A pixel that's too bright is given as `x 1, y 0`,
+  counted from 0 at its image's top left.
+- A shot's lines are UTF-8, apart from comments. A comment may be indented, but can't follow other
+  words. Numbers have no `+`, and X and Y may be of any size. An image has at least one pixel.
+- `--output` may name one of the shot's own images, since those are all read first.
+- If the disk fails just after the output file was replaced, the exit code is 3, though the file may
+  already be the whole new picture.
 - A message takes 1 to 3 ticks, whatever its size. Rendering and merging take no time. A request is
   repeated every 10 ticks, and is never withdrawn.
 - A node crashes before it acts at the given tick, and what it has already sent may still arrive. A
@@ -54,5 +62,6 @@ SPEC.md is a short brief. These are the answers that the program gives where it'
 - Traffic counts each message that's sent, even if it's lost. The busiest machine is the one that's
   sent the most bytes. Central assembly is always measured without faults or requests.
 - A run of pixels that aren't empty is charged 4 bytes for its offset and length, even in a picture of
-  more than 65,535 pixels, where a real format would need a few more.
+  more than 65,535 pixels, where a real format would need a few more. The length of a number is
+  likewise at most 2 bytes, however deep the shot is.
 - A slice of several layers is charged as a merged piece, in both columns of the traffic.

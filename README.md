@@ -3,7 +3,8 @@
 Simulated render nodes each hold one depth slice of a smoky scene. They combine the slices by
 swapping shrinking pieces of the picture, over a network that loses messages, and regroup around
 nodes that crash. The command prints the picture as text, the exchange schedule, any recovery, and
-the traffic beside that of central assembly.
+the traffic beside that of central assembly. It can also composite a studio's own shot, and write the
+picture's exact grays.
 
 ## Running it
 
@@ -11,17 +12,54 @@ the traffic beside that of central assembly.
     tmp/main                                    # six nodes, and no faults
     tmp/main --nodes 13 --loss 20 --seed 7      # a fifth of the messages are lost
     tmp/main --nodes 5 --crash 3@4 --crash 0@9  # node 3 crashes at tick 4, and node 0 at tick 9
+    tmp/main --shot test/yard/yard.shot --output yard.pgm
     tmp/main --help
 
 [test/one_crash.out](test/one_crash.out) is a whole report. Node n has depth n, and depth 0 is the
 nearest. Pixels are numbered row by row, from 0. The exit code is 0 for a finished picture, 1 if
-every node crashed first, 2 for a wrong option, 3 if the report couldn't be written and 102 if a
-request for memory was refused.
+every node crashed first, 2 for a wrong option, shot or image, 3 if the report or the picture
+couldn't be written and 102 if a request for memory was refused.
 
-A run takes up to about 100 bytes of memory per node per pixel, and more under heavy faults. At the
-default size, 1,000 nodes take under a second, and 16,384 take about 3 seconds and 1 GB.
-Heavy faults on a large farm are slow, and the report lists every repair. With 1,000 nodes, 50% loss
-takes a second, but 80% takes between two and three minutes and prints 420 MB.
+`--output FILE` writes the picture, against black, as plain PGM, and leaves the drawing out of the
+report. If there's no picture or it can't be written, the report is still printed, and the file stays
+as it was. `--output -` prints the image in place of the report, or nothing if it's unfinished.
+
+The built-in scene takes up to about 100 bytes of memory per node per pixel, and more under heavy
+faults. At the default size, 1,000 nodes take under a second, and 16,384 take about 3 seconds and
+1 GB. Heavy faults on a large farm are slow, and the report lists every repair. With 1,000 nodes, 50%
+loss takes a second, but 80% takes between two and three minutes and prints 420 MB.
+
+## Shots
+
+    # A tower between smoke and a wall
+    frame 6 3
+    layer 10 tower.pgm tower_matte.pgm 2 0
+    layer 40.5 wall.pgm wall_matte.pgm 0 1
+    layer 9 smoke.pgm smoke_matte.pgm -1 -1
+
+A shot has one line `frame WIDTH HEIGHT`, so it can't be given with `--width` or `--height`. Then come
+1 to 65,535 lines `layer DISTANCE FILL MATTE [X Y]`, in any order. Spaces or tabs separate words, CRLF
+is allowed, and blank lines and those that start with `#` are skipped.
+
+- DISTANCE is digits with an optional fraction, and is compared exactly. The smallest is nearest, and
+  no two may be equal.
+- FILL and MATTE are PGM images (P2 or P5, maximum 255) of equal size, relative to the shot's folder.
+  The matte is the opacity. The fill is the light that's added, already multiplied by the matte, so it
+  may never exceed it.
+- X Y places the image's top left corner, and may be negative. What's outside the frame is cut off.
+
+There's a node for each layer, unless `--nodes` says otherwise. With L layers and N nodes, node i has
+the layers from i×L/N up to but excluding (i+1)×L/N, both rounded down. The report lists them under
+`Slices`, as in [test/yard_saved.out](test/yard_saved.out), and a depth there is still a node's slice.
+
+Exact numbers are costly where many layers overlap:
+
+| Shot | Nodes | Time | Memory |
+|-|-|-|-|
+| 8 translucent layers that each fill 1920x1080 | 8 | 11 s | 5.7 GB |
+| 65,535 images of 8x8, scattered over 1920x1080 | 8 | 15 s | 1.3 GB |
+| 65,535 translucent layers that each fill 4x4 | 65,535 | 16 s | 760 MB |
+| The same | 8 | 0.5 s | 23 MB |
 
 ## How it works
 
@@ -51,6 +89,19 @@ takes a second, but 80% takes between two and three minutes and prints 420 MB.
 
 These take the layers as the renderer draws them, and end at each pixel's gray. They don't say that a
 run ends, or that it never panics.
+
+**A shot** (src/shot.stet and src/stack.stet)
+- Its picture is the exact composite of all its layers, rounded once, whatever the number of nodes,
+  the losses or the crashes.
+- Its layers are in order of distance, with no two the same. Sorting them loses none, and gives the
+  same shot whatever order they came in.
+
+These start from the layers as they were read and placed. Reading the shot, its distances and its
+images, and placing an image in the frame, are only tested.
+
+**The output file**
+- No file is changed unless the run has finished a picture, and then only by the standard library's
+  all-or-nothing save. The text that's saved is only tested.
 
 **The schedule,** for any number of nodes and any size of picture
 - Each pixel has exactly one owner in each group, and each member's share is less than a pixel from
@@ -86,10 +137,14 @@ does each duty just once, or what the other survivors really hold.
   due to.
 - The printed schedule, recovery and traffic agree with a recording of every message. The sizes are
   worked out again from the scene's samples.
-- The renderer: however many slices there are, the picture agrees with a model of the unsliced scene.
-  So within one slice, that smoke stays behind a solid object is only tested.
+- The built-in scene: however many slices there are, the picture agrees with a model of the unsliced
+  scene. So within one of its slices, that smoke stays behind a solid object is only tested.
+- Generated shots agree with a model that paints their images from back to front, and have the
+  built-in scene's schedule, ticks and recovery. Examples cover which node has which layers, and what's
+  refused.
+- An output file is the old one or the whole picture, after a kill, a power cut or a failing disk.
 - The drawing, the options and the exit codes, and that the same options give the same run.
 
 ## What's checked at run time
 
-Each run checks its picture against central assembly's before it prints it.
+Each run checks its picture against central assembly's before it prints or saves it.
