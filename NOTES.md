@@ -3,15 +3,6 @@
 ## Open questions
 SPEC.md is a short brief. These are the answers that the program gives where it's silent.
 
-- **Has the display taken a strip away from a node that it passed over, but never asked?** Rule 3
-  counts it so, which the owner should confirm. The node was next in line for a missing node's strip,
-  and lost it only by being taken for crashed. Once it's heard from it's asked after all, and repeats
-  the other's work without knowing. Preventing that would change existing reports. One such run is
-  `-n 3 --width 8 --height 1 --loss 30 --patience 2 --crash 0@4 --seed 12`, at tick 39.
-- **May a shot name an image outside its folder?** It may, by `..`, a link or an absolute path, since
-  shots often share images. So a shot from a stranger can show any PGM file that its user can read.
-- **May an image have anything after its last gray?** Only whitespace, in a plain one. A spare byte in
-  a raw one is refused, since it may mean that the grays are out of step with the header.
 - **What happens to a crashed node's own layer?** Every node knows the scene, so a survivor renders
   that layer again, but only for the pixels that no surviving partial result covers.
 - **Does a crashed node come back?** No. It loses all that it held, and stays down.
@@ -27,7 +18,8 @@ SPEC.md is a short brief. These are the answers that the program gives where it'
 2. Only adjoining depth ranges are merged, with the nearer one in front.
 3. After a crash, nothing is rendered or merged again while a survivor holds a partial result that
    covers it, unless that survivor was taken for crashed too. Beyond that, a node that was taken for
-   crashed may only repeat work that another node or the display took away from it.
+   crashed may only repeat work that another node or the display took away from it. A strip counts as
+   taken away from a node that the display passed over, even if it had never been asked.
 4. The picture is finished as long as one node survives, whatever is lost. If it can't be finished,
    the command says so and shows no picture.
 5. With any number of nodes, the members of a group get even shares of the picture, and each pixel
@@ -37,15 +29,19 @@ SPEC.md is a short brief. These are the answers that the program gives where it'
    order of its lines, the number of nodes, the losses or the crashes.
 8. An output file is a whole finished picture, or untouched.
 9. A shot's schedule, ticks and recovery are the built-in scene's for the same size, nodes and faults.
+10. A straight layer looks the same as an ordinary one that adds the same light through the same matte.
 
 ## Other rules
 - `--seed` only changes what the network does. The number of nodes is also the number of slices. Each
   slice of the built-in scene is rounded, so a pixel may be up to 4 of the 256 grays from the unsliced
-  scene. Nothing is rounded in a slice of a shot.
+  scene. Nothing is rounded in a slice of a shot, not even a straight layer's fill times its matte.
 - A refusal names the shot's first faulty line. A pixel that's too bright is given as `x 1, y 0`,
   counted from 0 at its image's top left.
 - A shot's lines are UTF-8, apart from comments. A comment may be indented, but can't follow other
   words. Numbers have no `+`, and X and Y may be of any size. An image has at least one pixel.
+- A shot may name an image outside its folder, by `..`, a link or an absolute path. So a shot from a
+  stranger can show any PGM file that its user can read.
+- Only whitespace may follow a plain image's last gray. A raw image with a spare byte is refused.
 - `--output` may name one of the shot's own images, since those are all read first.
 - If the disk fails just after the output file was replaced, the exit code is 3, though the file may
   already be the whole new picture.
@@ -65,3 +61,5 @@ SPEC.md is a short brief. These are the answers that the program gives where it'
   more than 65,535 pixels, where a real format would need a few more. The length of a number is
   likewise at most 2 bytes, however deep the shot is.
 - A slice of several layers is charged as a merged piece, in both columns of the traffic.
+- A straight layer is sent as exact numbers, like any other, in both columns. Its numbers take two
+  bytes each where an ordinary layer's take one, even for a pixel whose light is a whole gray.
