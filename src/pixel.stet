@@ -3,6 +3,7 @@
 import big { Nat }
 import ./scene { Sample, Scene }
 import ./stack { composite }
+import ./texel { Paint, Texel }
 
 // Some layers give off `light / scale`, and let `through / scale` of what's behind them pass.
 pub spec data Fractions { light: Int, through: Int, scale: Int }
@@ -25,6 +26,18 @@ pub spec fn nothing() -> Fractions { Fractions { light: 0, through: 1, scale: 1 
 pub spec fn fractions_of(sample: Sample) -> Fractions {
   if sample.opacity == 0 { return nothing() }
   Fractions { light: sample.light, through: 255 - sample.opacity, scale: 255 }
+}
+
+pub spec fn fractions_of_texel(texel: Texel) -> Fractions {
+  match texel {
+    :premultiplied(sample) => fractions_of(sample)
+    :straight(paint) if paint.opacity == 0 => nothing()
+    :straight(paint) => Fractions {
+      light: Int(paint.gray) * paint.opacity,
+      through: 255 * (255 - Int(paint.opacity)),
+      scale: 255 * 255,
+    }
+  }
 }
 
 pub spec fn layer_at(scene: Scene, pixel: Int, depth: Int) -> Fractions {
@@ -125,6 +138,28 @@ pub fn Pixel.of(sample: Sample) -> Pixel {
   }
 }
 
+// The scale stays the same even where the light would divide by 255, so that a layer's numbers are
+// all of one length, and it can be sent without their lengths.
+fn Pixel.of_paint(paint: Paint) -> Pixel {
+  if paint.opacity == 0 { return Pixel.empty() }
+  Pixel {
+    blend: Frozen.of(Blend {
+      light: Nat.from_u64(u64(paint.gray) * paint.opacity),
+      through: Nat.from_u64(255 * u64(255 - paint.opacity)),
+      scale: Nat.from_u64(255 * 255),
+    }),
+  }
+}
+
+pub fn Pixel.of_texel(texel: Texel) -> Pixel {
+  claim result.value() == fractions_of_texel(texel)
+
+  match texel {
+    :premultiplied(sample) => Pixel.of(sample)
+    :straight(paint) => Pixel.of_paint(paint)
+  }
+}
+
 pub fn Pixel.over(self, behind: Pixel) -> Pixel {
   claim result.value() == @value().over(behind.value())
 
@@ -149,7 +184,8 @@ pub fn Pixel.shade(self) -> u8 {
   u8(division.quotient.to_u64() else panic("no pixel is brighter than white"))
 }
 
-// How long the exact numbers are, which is at most a byte for each layer that isn't empty here.
+// How long the exact numbers are, which is at most a byte for each layer that isn't empty here, or
+// two for a straight one.
 pub fn Pixel.bytes_per_number(self) -> Int {
   blend = @blend else return 0
   blend.scale.bit_length().ceil_div(8)

@@ -30,3 +30,18 @@ test "front to back equals back to front, and agrees with floats" (samples: List
   expect forward == backward
   expect (F64(forward.shade()) - gray).abs() < 0.500_001
 }
+
+fn straight(gray: u8, opacity: u8) -> Pixel { Pixel.of_texel(:straight(Paint { gray, opacity })) }
+
+test "paint adds its gray times its opacity, and nothing where that's 0" (gray: u8, opacity: u8) {
+  expect straight(200, 51).shade() == 40
+  expect F64(straight(gray, opacity).shade()) == (F64(gray) * F64(opacity) / 255.0).round()
+  expect straight(gray, 0) == Pixel.empty()
+}
+
+test "faint paint adds up, though each layer's light is under half a gray" {
+  var pixel = Pixel.empty()
+  for _ in 0..100 { pixel = pixel.over(straight(100, 1)) }
+
+  expect pixel.shade() == 32  // 100 * (1 - (254/255)^100) is 32.49.
+}

@@ -1,9 +1,10 @@
 // A studio's own shot: images that are placed in a frame, each at its own distance.
 import ./distance { Distance }
-import ./scene { Count, Sample }
+import ./scene { Count }
+import ./texel { Texel }
 
 // A fill together with its matte, row by row.
-pub data Cutout { width: Size, height: Size, samples: List<Sample> }
+pub data Cutout { width: Size, height: Size, samples: List<Texel> }
   where samples.size == width * height
 
 // Many layers may share one cutout.
@@ -14,10 +15,10 @@ pub fn Layer.has_row(self, y: Size) -> Bool { y - @cutout.height < @top <= y }
 fn Layer.has_column(self, x: Size) -> Bool { x - @cutout.width < @left <= x }
 
 // Where its image doesn't reach, a layer is empty.
-pub fn Layer.sample(self, x: Size, y: Size) -> Sample {
+pub fn Layer.sample(self, x: Size, y: Size) -> Texel {
   claim never panics
 
-  if not (@has_column(x) and @has_row(y)) { return Sample { light: 0, opacity: 0 } }
+  if not (@has_column(x) and @has_row(y)) { return Texel.empty() }
   @cutout.samples[(y - @top) * @cutout.width + (x - @left)]
 }
 

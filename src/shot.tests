@@ -1,5 +1,7 @@
+import ./scene { Sample }
+
 fn placed(left: Int, top: Int) -> Layer {
-  samples = List.filled_by(6, i => Sample { light: u8(i + 1), opacity: 9 })
+  samples = List.filled_by(6, i => Texel.premultiplied(Sample { light: u8(i + 1), opacity: 9 }))
   distance = Distance.read("1") else panic("it's a distance")
   Layer {
     distance,
@@ -10,10 +12,17 @@ fn placed(left: Int, top: Int) -> Layer {
   }
 }
 
+fn light_of(texel: Texel) -> u8 {
+  :premultiplied(sample) = texel else panic("the layer isn't straight")
+  sample.light
+}
+
 // The light in each pixel of a frame that's 4 wide and 3 high.
 fn lights(left: Int, top: Int) -> Text {
   layer = placed(left, top)
-  List.filled_by(3, y => List.filled_by(4, x => "{layer.sample(x, y).light}").join("")).join(" ")
+  List
+    .filled_by(3, y => List.filled_by(4, x => "{light_of(layer.sample(x, y))}").join(""))
+    .join(" ")
 }
 
 test lights {

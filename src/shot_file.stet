@@ -5,6 +5,7 @@ import ./distance { Distance, is_digits }
 import ./pgm { Image }
 import ./scene { Count, Sample }
 import ./shot { Cutout, Layer, Shot, has_no_tie }
+import ./texel { Texel }
 
 pub data Fault { message: Text }
 
@@ -68,7 +69,7 @@ fn read_cutout(folder: Str, line: LayerLine) -> Cutout {
     }
   }
 
-  var samples = List<Sample>()
+  var samples = List<Texel>()
   for i, light in fill.grays {
     opacity = matte.grays[i]
     if light > opacity {
@@ -76,7 +77,7 @@ fn read_cutout(folder: Str, line: LayerLine) -> Cutout {
       fail Fault { message: "{line.fill} is brighter than its matte {line.matte} at {position}" }
     }
 
-    samples.push(Sample { light, opacity })
+    samples.push(:premultiplied(Sample { light, opacity }))
   }
 
   Cutout { width, height, samples }

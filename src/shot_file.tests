@@ -26,13 +26,13 @@ test "layers are read with their places, and sorted by distance" {
   expect (found.width, found.height) == (6, 65_535)
   expect found.layers.map(layer => "{layer.fill_name} {layer.left} {layer.top}")
     == ["./m 0 0", "a -2 7"]
-  expect found.layers[1].cutout.samples[0] == Sample { light: 10, opacity: 30 }
+  expect found.layers[1].cutout.samples[0] == :premultiplied(Sample { light: 10, opacity: 30 })
 }
 
 test "an image may be any distance outside the frame" {
   far = "9".repeat(30)
   place = each("{far} 0", "0 -{far}")
-  expect shot_of("frame 2 2\nlayer 1 a m {place}").layers[0].sample(0, 0).opacity == 0
+  expect shot_of("frame 2 2\nlayer 1 a m {place}").layers[0].sample(0, 0) == Texel.empty()
 }
 
 fn fault_in(contents: Str) -> Text {

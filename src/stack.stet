@@ -1,7 +1,7 @@
 // Renders some of a shot's layers as one slice, with no rounding.
 part proofs/stack
 
-import ./pixel { Fractions, Pixel, fractions_of, grouping_is_free, in_depth_order, nothing }
+import ./pixel { Fractions, Pixel, fractions_of_texel, grouping_is_free, in_depth_order, nothing }
 import ./scene { Count, Scene }
 import ./shot { Layer, Shot }
 import ./span { Span }
@@ -12,7 +12,7 @@ pub spec fn composite(layers: [Layer], x: Size, y: Size) -> Fractions {
   claim result.light + result.through <= result.scale
 
   last = layers.last() else return nothing()
-  composite(layers[..layers.size - 1], x, y).over(fractions_of(last.sample(x, y)))
+  composite(layers[..layers.size - 1], x, y).over(fractions_of_texel(last.sample(x, y)))
 }
 
 // Merging by halves keeps most of the numbers short, however deep the stack is.
@@ -20,7 +20,7 @@ fn pixel_at(layers: [Layer], x: Size, y: Size) -> Pixel {
   claim result.value() == composite(layers, x, y)
 
   if layers.is_empty() { return Pixel.empty() }
-  if layers.size == 1 { return Pixel.of(layers[0].sample(x, y)) }
+  if layers.size == 1 { return Pixel.of_texel(layers[0].sample(x, y)) }
   middle = layers.size / 2
   proof stack_splits(layers, middle, x, y)
   pixel_at(layers[..middle], x, y).over(pixel_at(layers[middle..], x, y))

@@ -1,10 +1,14 @@
 // These tests run whole simulations on shots.
+import arrays
+import big { Nat }
+import ./central
 import ./crash { Crash }
 import ./distance { Distance }
 import ./recording
 import ./scene { Sample }
 import ./shot { Cutout }
 import ./simulation { Setup }
+import ./texel { Paint, Texel }
 import ./wire
 
 const frame_width = 5
@@ -15,9 +19,17 @@ type FewNodes = Int where 1 <= it <= 15
 type SomeLoss = Int where 0 <= it <= 50
 
 // An image that's 3 wide and 2 high, with its place in the frame.
-data Card { samples: [Sample; 6], left: Offset, top: Offset }
+data Card { image: CardImage, left: Offset, top: Offset }
+type CardImage = premultiplied([Sample; 6]) | straight([Paint; 6])
 
-// The nearest is first. With no more than this many, the model's numbers fit in an i128.
+fn Card.texels(self) -> List<Texel> {
+  match @image {
+    :premultiplied(samples) => samples.map(sample => Texel.premultiplied(sample))
+    :straight(paints) => paints.map(paint => Texel.straight(paint))
+  }
+}
+
+// The nearest is first.
 type Cards = List<Card> where 1 <= it.size <= 12
 
 // Lists the layers from the farthest, so that they have to be sorted.
@@ -27,7 +39,7 @@ fn shot_of(cards: [Card]) -> Shot {
     layers.push(Layer {
       distance: Distance.read("{i}") else panic("it's a distance"),
       fill_name: "card",
-      cutout: Frozen.of(Cutout { width: 3, height: 2, samples: copy card.samples[..] }),
+      cutout: Frozen.of(Cutout { width: 3, height: 2, samples: card.texels() }),
       left: card.left,
       top: card.top,
     })
@@ -36,20 +48,32 @@ fn shot_of(cards: [Card]) -> Shot {
   Shot.new(frame_width, frame_height, layers)
 }
 
+fn times(factor: u64, number: Nat) -> Nat { Nat.from_u64(factor).mul(number) }
+
 // A model that paints each card onto a black canvas of exact fractions, from the back to the front.
 fn painted(cards: [Card]) -> List<u8> {
-  var canvas = List.filled(frame_width * frame_height, (i128(0), i128(1)))
+  var canvas = List.filled(frame_width * frame_height, (Nat.zero(), Nat.from_u64(1)))
   for card in reverse cards {
-    for i, sample in card.samples {
+    for i, texel in card.texels() {
       (x, y) = (card.left + i % 3, card.top + i / 3)
       if not (0 <= x < frame_width and 0 <= y < frame_height) { continue }
+
+      // The light is in 255ths of a gray.
+      (light, opacity) = match texel {
+        :premultiplied(sample) => (255 * u64(sample.light), sample.opacity)
+        :straight(paint) => (u64(paint.gray) * paint.opacity, paint.opacity)
+      }
+
       (gray, scale) = canvas[y * frame_width + x]
       canvas[y * frame_width + x] =
-        (i128(sample.light) * 255 * scale + gray * i128(255 - sample.opacity), 255 * scale)
+        (times(light, scale).add(times(255 - opacity, gray)), times(255, scale))
     }
   }
 
-  canvas.map(((gray, scale)) => u8((2 * gray + scale) / (2 * scale)))
+  canvas.map(((gray, scale)) => {
+    division = times(2, gray).add(scale).div_rem(times(2, scale)) else panic("a scale isn't 0")
+    u8(division.quotient.to_u64() else panic("it's a gray"))
+  })
 }
 
 fn expect_run_agrees(cards: [Card], built_in: Setup) {
@@ -85,9 +109,47 @@ test "faint layers behind a dark one add up the same, however they are sliced" {
       Sample { light: 1, opacity: 1 }
     }
 
-    Card { samples: [sample; 6], left: i % 2, top: i % 3 - 1 }
+    Card { image: :premultiplied([sample; 6]), left: i % 2, top: i % 3 - 1 }
   })
 
   frame = Scene { width: frame_width, height: frame_height, layers: each(1..=15) }
   expect_run_agrees(cards, Setup { frame })
+}
+
+fn with_card(cards: [Card], at: Size, image: CardImage) -> List<Card> {
+  var more = copy cards
+  more.insert(at, Card { image, left: 1, top: 1 })
+  more
+}
+
+fn picture_of(cards: [Card], nodes: FewNodes) -> List<u8> {
+  outcome = simulation.run(Setup { frame: Scene.of_shot(shot_of(cards), nodes) })
+  outcome.picture?.shades else panic("nobody crashed")
+}
+
+test "among any others, a straight layer looks like an ordinary one that adds the same light" (
+  cards: Cards,
+  place: u8,
+  nodes: FewNodes,
+) {
+  paints = arrays.map(
+    [(200, 51), (255, 102), (100, 255), (90, 0), (78, 85), (0, 204)],
+    ((gray, opacity)) => Paint { gray: u8(gray), opacity: u8(opacity) },
+  )
+  samples = arrays.map(
+    [(40, 51), (102, 102), (100, 255), (0, 0), (26, 85), (0, 204)],
+    ((light, opacity)) => Sample { light: u8(light), opacity: u8(opacity) },
+  )
+
+  at = place % (cards.size + 1)
+  expect picture_of(with_card(cards, at, :straight(paints)), nodes)
+    == picture_of(with_card(cards, at, :premultiplied(samples)), nodes)
+}
+
+test "a straight layer's numbers are sent as two bytes each, and not where its matte is 0" {
+  paints = arrays.map([1, 51, 0, 255, 7, 0], opacity => Paint { gray: 200, opacity: u8(opacity) })
+  frame = Scene.of_shot(shot_of([Card { image: :straight(paints), left: 0, top: 0 }]), 1)
+
+  // There's a header, and then two runs of two pixels.
+  expect central.assemble(frame).traffic.total_bytes() == 16 + 2 * (4 + 2 * (2 + 2))
 }

@@ -2,41 +2,46 @@
 // pixels that the message holds.
 import big { Nat }
 import ./message { Message }
-import ./scene { Sample, Scene }
+import ./scene { Scene }
 import ./span { Block }
+import ./texel { Texel }
 
-// How many bytes it takes to write 255 to the power of `layers`.
-fn number_bytes(layers: Int) -> Int {
+// How many bytes it takes to write 255 to the power of `factors`.
+fn number_bytes(factors: Int) -> Int {
   var scale = Nat.from_u64(1)
-  for _ in 0..layers { scale = scale.mul(Nat.from_u64(255)) }
+  for _ in 0..factors { scale = scale.mul(Nat.from_u64(255)) }
   (scale.bit_length() + 7) / 8
 }
 
-fn samples_at(frame: Scene, block: Block, pixel: Size) -> List<Sample> {
+fn samples_at(frame: Scene, block: Block, pixel: Size) -> List<Texel> {
   (near, far) = (block.depths.start, block.depths.end)
-  shot = frame.shot else return List.filled_by(far - near, i => frame.sample(near + i, pixel))
+  shot = frame.shot
+    else return List.filled_by(far - near, i => Texel.premultiplied(frame.sample(near + i, pixel)))
+
   count = shot.layers.size
   shot.layers[near * count / frame.layers..far * count / frame.layers].map(
     layer => layer.sample(pixel % frame.width, pixel / frame.width)
   )
 }
 
-fn layers_that_show(frame: Scene, block: Block, pixel: Size) -> Int {
-  samples_at(frame, block, pixel).count(sample => sample.opacity > 0)
+// How many times 255 goes into the pixel's scale. A straight fill and its matte are both in 255ths.
+fn factors_at(frame: Scene, block: Block, pixel: Size) -> Int {
+  samples_at(frame, block, pixel).sum(texel => match texel {
+    :premultiplied(sample) => if sample.opacity > 0 { 1 } else { 0 }
+    :straight(paint) => if paint.opacity > 0 { 2 } else { 0 }
+  })
 }
 
 fn block_bytes(frame: Scene, block: Block) -> Int {
-  counts = List.filled_by(
-    block.region.length(),
-    i => layers_that_show(frame, block, block.region.start + i),
-  )
+  counts =
+    List.filled_by(block.region.length(), i => factors_at(frame, block, block.region.start + i))
 
   is_one_layer = block.depths.length() == 1 and samples_at(frame, block, 0).size <= 1
   var total = 0
-  for run in counts.split_where(layers => layers == 0) {
+  for run in counts.split_where(factors => factors == 0) {
     if not run.is_empty() { total += 4 }
-    for layers in run {
-      size = number_bytes(layers)
+    for factors in run {
+      size = number_bytes(factors)
       prefix = if is_one_layer { 0 } else if size <= 127 { 1 } else { 2 }
       total += prefix + size + size
     }

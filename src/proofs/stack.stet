@@ -15,7 +15,7 @@ proof fn stack_splits(layers: [Layer], middle: Int, x: Size, y: Size) {
     grouping_is_free(
       composite(rest[..middle], x, y),
       composite(rest[middle..], x, y),
-      fractions_of(layers[layers.size - 1].sample(x, y)),
+      fractions_of_texel(layers[layers.size - 1].sample(x, y)),
     )
   }
 }
