@@ -230,3 +230,92 @@ test "without a shot, there are six nodes and the picture is 76 by 24" with scen
     expect run_command("--crash 6@0").exit_code == 2
   })
 }
+
+fn with_paint(body: fn()) {
+  with_tool(() => {
+    write_file("paint.pgm", "P2\n6 1\n255\n200 255 100 90 78 0\n")
+    write_file("paint_matte.pgm", "P2\n6 1\n255\n51 102 255 0 85 204\n")
+    write_file("a.pgm", "P2\n2 1\n255\n50 100\n")
+    write_file("m.pgm", "P2\n2 1\n255\n102 204\n")
+    body()
+  })
+}
+
+test "a straight layer adds its fill times its matte" with scenarios {
+  with_paint(() => {
+    write_file("paint.shot", "frame 6 1\nstraight 1 paint.pgm paint_matte.pgm\n")
+    expect run_command("--shot paint.shot --output -")
+      == CommandResult { stdout: "P2\n6 1\n255\n40 102 100 0 26 0\n" }
+  })
+}
+
+test "each line has a node and is listed, whichever way it takes the same images" with scenarios {
+  with_paint(() => {
+    write_file(
+      "both.shot",
+      "frame 6 1\nlayer 1 a.pgm m.pgm\nstraight 2 a.pgm m.pgm 2 0\nlayer 3 a.pgm m.pgm 4 0\n",
+    )
+    expect run_command("--shot both.shot --crash 2@0 --output -")
+      == CommandResult { stdout: "P2\n6 1\n255\n50 100 20 80 50 100\n" }
+    expect run_command("--shot both.shot").stdout
+      .contains("\nSlices\nnode 0: a.pgm\nnode 1: a.pgm\nnode 2: a.pgm\n\n")
+  })
+}
+
+test "straight layers go among ordinary ones, despite losses and a crash" with scenarios {
+  tidy = """
+    # Painted smoke and a painted sign, around a rendered tower
+    frame 5 3
+    layer 10 tower.pgm tower_matte.pgm 1 0
+    straight 12.5 sign.pgm sign_matte.pgm 0 1
+    layer 40 wall.pgm wall_matte.pgm 0 1
+    straight 9 smoke.pgm smoke_matte.pgm -1 -1
+
+    """
+  reordered = [
+    "frame 5 3",
+    "straight\t9\tsmoke.pgm\tsmoke_matte.pgm\t-1\t-1",
+    "layer 40 wall.pgm wall_matte.pgm 0 1",
+    "layer 10 tower.pgm tower_matte.pgm 1 0",
+    "straight 12.5 sign.pgm sign_matte.pgm 0 1",
+  ].join("\r\n") + "\r\n"
+  (shot, faults) = each((tidy, ""), (reordered[..], "--nodes 3 --loss 30 --crash 2@3"))
+  with_tool(() => {
+    for (name, contents) in [
+      ("tower.pgm", "P2\n1 3\n255\n250\n230\n210\n"),
+      ("tower_matte.pgm", "P2\n1 3\n255\n255\n255\n255\n"),
+      ("wall.pgm", "P2\n5 2\n255\n60 70 80 90 100\n120 130 140 150 160\n"),
+      ("wall_matte.pgm", "P2\n5 2\n255\n255 255 255 255 255\n255 255 255 255 255\n"),
+      ("smoke.pgm", "P2\n4 3\n255\n255 255 255 255\n255 200 180 90\n255 240 150 35\n"),
+      ("smoke_matte.pgm", "P2\n4 3\n255\n51 51 51 51\n51 102 85 0\n51 153 170 204\n"),
+      ("sign.pgm", "P2\n3 1\n255\n220 220 220\n"),
+      ("sign_matte.pgm", "P2\n3 1\n255\n255 255 153\n"),
+    ] {
+      write_file("yard/{name}", contents)
+    }
+
+    write_file("yard/yard.shot", shot)
+    expect run_command("--shot yard/yard.shot {faults} --output -") == CommandResult {
+      stdout: "P2\n5 3\n255\n80 227 0 0 0\n232 177 61 90 100\n120 210 140 150 160\n",
+    }
+  })
+}
+
+test "a shot with straight lines is refused for the same faults" with scenarios {
+  (shot, complaint) = each(
+    (
+      "frame 6 1\nstraight 1 paint.pgm paint_matte.pgm\nlayer 2 paint.pgm paint_matte.pgm\n",
+      "line 3: paint.pgm is brighter than its matte",
+    ),
+    (
+      "frame 2 1\nstraight 2.5 a.pgm m.pgm\n\nlayer 2.50 a.pgm m.pgm\n",
+      "line 4: the distance is the same as on line 2",
+    ),
+    ("frame 6 1\nstraight 1 paint.pgm m.pgm\n", "line 2: paint.pgm is 6x1, but m.pgm is 2x1"),
+  )
+  with_paint(() => {
+    write_file("faulty.shot", shot)
+    result = run_command("--shot faulty.shot")
+    expect result.exit_code == 2 and result.stdout == "" and result.stderr.contains(complaint)
+  })
+}

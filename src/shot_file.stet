@@ -5,11 +5,14 @@ import ./distance { Distance, is_digits }
 import ./pgm { Image }
 import ./scene { Count, Sample }
 import ./shot { Cutout, Layer, Shot, has_no_tie }
-import ./texel { Texel }
+import ./texel { Paint, Texel }
 
 pub data Fault { message: Text }
 
-data LayerLine { distance: Distance, fill: Text, matte: Text, left: Int, top: Int }
+// The word that begins a layer's line.
+type Kind = layer | straight
+
+data LayerLine { kind: Kind, distance: Distance, fill: Text, matte: Text, left: Int, top: Int }
 
 fn parse_frame(words: [Str]) -> (Count, Count) {
   ["frame", width, height] = words else fail Fault { message: "expected `frame WIDTH HEIGHT`" }
@@ -22,13 +25,15 @@ fn parse_side(word: Str) -> Count {
 }
 
 fn parse_layer(words: [Str]) -> LayerLine {
+  kind: Kind = if words is ["straight", ..] { :straight } else { :layer }
   (distance, fill, matte, left, top) = match words {
-    ["layer", distance, fill, matte] => (distance, fill, matte, "0", "0")
-    ["layer", distance, fill, matte, left, top] => (distance, fill, matte, left, top)
-    else => fail Fault { message: "expected `layer DISTANCE FILL MATTE [X Y]`" }
+    ["layer" | "straight", distance, fill, matte] => (distance, fill, matte, "0", "0")
+    ["layer" | "straight", distance, fill, matte, left, top] => (distance, fill, matte, left, top)
+    else => fail Fault { message: "expected `{kind.name} DISTANCE FILL MATTE [X Y]`" }
   }
 
   LayerLine {
+    kind,
     distance: parse_distance(distance),
     fill,
     matte,
@@ -70,14 +75,16 @@ fn read_cutout(folder: Str, line: LayerLine) -> Cutout {
   }
 
   var samples = List<Texel>()
-  for i, light in fill.grays {
+  for i, gray in fill.grays {
     opacity = matte.grays[i]
-    if light > opacity {
-      position = "x {i % width}, y {i / width}"
-      fail Fault { message: "{line.fill} is brighter than its matte {line.matte} at {position}" }
-    }
-
-    samples.push(:premultiplied(Sample { light, opacity }))
+    samples.push(match line.kind {
+      :straight => :straight(Paint { gray, opacity })
+      :layer if gray <= opacity => :premultiplied(Sample { light: gray, opacity })
+      :layer => {
+        position = "x {i % width}, y {i / width}"
+        fail Fault { message: "{line.fill} is brighter than its matte {line.matte} at {position}" }
+      }
+    })
   }
 
   Cutout { width, height, samples }
@@ -88,7 +95,9 @@ type Draft {
   frame: (Count, Count)? = none,
   layers: List<Layer> = [],
   line_numbers: Map<Distance, Int> = Map(),
-  cutouts: Map<(Text, Text), Frozen<Cutout>> = Map(),  // The key is a fill's name and a matte's.
+
+  // The key has a fill's name and a matte's, which mean something else to each kind of line.
+  cutouts: Map<(Kind, Text, Text), Frozen<Cutout>> = Map(),
 }
   claim has_no_tie(@layers)
   claim every layer in @layers { @line_numbers.has(layer.distance) }
@@ -117,13 +126,13 @@ fn Draft.add_layer(edit self, folder: Str, line: LayerLine, line_number: Int) {
     fail Fault { message: "the distance is the same as on line {earlier}" }
   }
 
-  names = (line.fill, line.matte)
-  if not @cutouts.has(names) { @cutouts[names] = Frozen.of(read_cutout(folder, line)) }
+  key = (line.kind, line.fill, line.matte)
+  if not @cutouts.has(key) { @cutouts[key] = Frozen.of(read_cutout(folder, line)) }
   @line_numbers[line.distance] = line_number
   @layers.push(Layer {
     distance: line.distance,
     fill_name: line.fill,
-    cutout: @cutouts[names],
+    cutout: @cutouts[key],
     left: line.left,
     top: line.top,
   })

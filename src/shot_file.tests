@@ -67,3 +67,29 @@ test fault_in_line {
   "layer 1 glow m 9 9" => "line 4: glow is brighter than its matte m at x 0, y 1"
   "layer 1 m a"        => "line 4: m is brighter than its matte a at x 0, y 0"
 }
+
+fn fault_in_straight(rest: Str) -> Text { fault_in_line("straight {rest}") }
+
+test fault_in_straight {
+  ""            => "line 4: expected `straight DISTANCE FILL MATTE [X Y]`"
+  "1 a m 0"     => "line 4: expected `straight DISTANCE FILL MATTE [X Y]`"
+  "-1 a m"      => "line 4: the distance must be a number like 9 or 10.25"
+  "02.50 a m"   => "line 4: the distance is the same as on line 2"
+  "1 a m 0 1.5" => "line 4: X and Y must be whole numbers"
+  "1 a gone"    => "line 4: can't read gone: no such file or folder"
+  "1 a deep"    => "line 4: deep needs a maximum of 255"
+  "1 a wide"    => "line 4: a is 2x2, but wide is 4x1"
+}
+
+test "a straight line needs a frame before it, and no other word is taken for it" {
+  expect fault_in("straight 1 a m\nframe 1 1") == "line 1: expected `frame WIDTH HEIGHT`"
+  expect fault_in_line("Straight 1 a m") == "line 4: expected `layer DISTANCE FILL MATTE [X Y]`"
+}
+
+test "both kinds of line may name the same images, in either order" {
+  lines = each("layer 1 a m\nstraight 2 a m", "straight 2 a m\nlayer 1 a m")
+  expect shot_of("frame 2 2\n{lines}").layers.map(layer => layer.sample(0, 0)) == [
+    Texel.premultiplied(Sample { light: 10, opacity: 30 }),
+    Texel.straight(Paint { gray: 10, opacity: 30 }),
+  ]
+}
