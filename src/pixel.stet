@@ -1,6 +1,7 @@
 // Exact compositing. A pixel is a pair of fractions that are never rounded, so it makes no
 // difference how layers are grouped, as long as they stay in order.
 import big { Nat }
+import hint
 import ./scene { Sample, Scene }
 import ./stack { composite }
 import ./texel { Paint, Texel }
@@ -30,6 +31,7 @@ pub spec fn fractions_of(sample: Sample) -> Fractions {
 
 pub spec fn fractions_of_texel(texel: Texel) -> Fractions {
   match texel {
+    :outside => nothing()
     :premultiplied(sample) => fractions_of(sample)
     :straight(paint) if paint.opacity == 0 => nothing()
     :straight(paint) => Fractions {
@@ -141,6 +143,7 @@ pub fn Pixel.of(sample: Sample) -> Pixel {
 // The scale stays the same even where the light would divide by 255, so that a layer's numbers are
 // all of one length, and it can be sent without their lengths.
 fn Pixel.of_paint(paint: Paint) -> Pixel {
+  hint.no_inline()  // Inlined into a stack's recursion, this slows down ordinary layers too.
   if paint.opacity == 0 { return Pixel.empty() }
   Pixel {
     blend: Frozen.of(Blend {
@@ -155,6 +158,7 @@ pub fn Pixel.of_texel(texel: Texel) -> Pixel {
   claim result.value() == fractions_of_texel(texel)
 
   match texel {
+    :outside => Pixel.empty()
     :premultiplied(sample) => Pixel.of(sample)
     :straight(paint) => Pixel.of_paint(paint)
   }

@@ -18,7 +18,7 @@ fn Layer.has_column(self, x: Size) -> Bool { x - @cutout.width < @left <= x }
 pub fn Layer.sample(self, x: Size, y: Size) -> Texel {
   claim never panics
 
-  if not (@has_column(x) and @has_row(y)) { return Texel.empty() }
+  if not (@has_column(x) and @has_row(y)) { return :outside }
   @cutout.samples[(y - @top) * @cutout.width + (x - @left)]
 }
 

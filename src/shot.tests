@@ -13,8 +13,11 @@ fn placed(left: Int, top: Int) -> Layer {
 }
 
 fn light_of(texel: Texel) -> u8 {
-  :premultiplied(sample) = texel else panic("the layer isn't straight")
-  sample.light
+  match texel {
+    :outside => 0
+    :premultiplied(sample) => sample.light
+    :straight(_) => panic("the layer isn't straight")
+  }
 }
 
 // The light in each pixel of a frame that's 4 wide and 3 high.

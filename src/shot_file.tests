@@ -32,7 +32,7 @@ test "layers are read with their places, and sorted by distance" {
 test "an image may be any distance outside the frame" {
   far = "9".repeat(30)
   place = each("{far} 0", "0 -{far}")
-  expect shot_of("frame 2 2\nlayer 1 a m {place}").layers[0].sample(0, 0) == Texel.empty()
+  expect shot_of("frame 2 2\nlayer 1 a m {place}").layers[0].sample(0, 0) == :outside
 }
 
 fn fault_in(contents: Str) -> Text {

@@ -60,6 +60,7 @@ fn painted(cards: [Card]) -> List<u8> {
 
       // The light is in 255ths of a gray.
       (light, opacity) = match texel {
+        :outside => panic("it's one of the card's own")
         :premultiplied(sample) => (255 * u64(sample.light), sample.opacity)
         :straight(paint) => (u64(paint.gray) * paint.opacity, paint.opacity)
       }

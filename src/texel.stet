@@ -5,6 +5,5 @@ import ./scene { Sample }
 // `gray * opacity / 255`, which is seldom a whole gray, so it can't be kept as a Sample.
 pub data Paint { gray: u8, opacity: u8 }
 
-pub type Texel = premultiplied(Sample) | straight(Paint)
-
-pub fn Texel.empty() -> Texel { :premultiplied(Sample { light: 0, opacity: 0 }) }
+// Outside its image, a layer has neither.
+pub type Texel = outside | premultiplied(Sample) | straight(Paint)

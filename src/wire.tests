@@ -27,6 +27,7 @@ fn samples_at(frame: Scene, block: Block, pixel: Size) -> List<Texel> {
 // How many times 255 goes into the pixel's scale. A straight fill and its matte are both in 255ths.
 fn factors_at(frame: Scene, block: Block, pixel: Size) -> Int {
   samples_at(frame, block, pixel).sum(texel => match texel {
+    :outside => 0
     :premultiplied(sample) => if sample.opacity > 0 { 1 } else { 0 }
     :straight(paint) => if paint.opacity > 0 { 2 } else { 0 }
   })
