@@ -30,6 +30,14 @@ pub spec fn fractions_of(sample: Sample) -> Fractions {
 }
 
 pub spec fn fractions_of_texel(texel: Texel) -> Fractions {
+  // Whichever way it was saved, it adds just its light and hides just as much as its matte says.
+  claim result.scale > 0
+  claim result.light * 255 * 255 == texel.light() * result.scale
+  claim result.through * 255 == (255 - texel.opacity()) * result.scale
+
+  // Paint that was left under a matte of 0 has no effect at all.
+  claim if texel.opacity() == 0 { result == nothing() }
+
   match texel {
     :outside => nothing()
     :premultiplied(sample) => fractions_of(sample)

@@ -15,6 +15,20 @@ pub spec fn composite(layers: [Layer], x: Size, y: Size) -> Fractions {
   composite(layers[..layers.size - 1], x, y).over(fractions_of_texel(last.sample(x, y)))
 }
 
+// A straight layer looks the same as an ordinary one that adds the same light through the same
+// matte, whatever is in front of it or behind it, and however many layers are exchanged like that.
+pub proof fn only_light_and_matte_show(a: [Layer], b: [Layer], x: Size, y: Size) {
+  require are_alike(a, b, x, y)
+  claim composite(a, x, y).shade() == composite(b, x, y).shade()
+
+  alike_stacks_are_equal(a, b, x, y)
+  equal_fractions_round_alike(composite(a, x, y), composite(b, x, y))
+}
+
+pub spec fn are_alike(a: [Layer], b: [Layer], x: Size, y: Size) -> Bool {
+  a.size == b.size and every i in 0..a.size { a[i].sample(x, y).is_like(b[i].sample(x, y)) }
+}
+
 // Merging by halves keeps most of the numbers short, however deep the stack is.
 fn pixel_at(layers: [Layer], x: Size, y: Size) -> Pixel {
   claim result.value() == composite(layers, x, y)

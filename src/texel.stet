@@ -7,3 +7,24 @@ pub data Paint { gray: u8, opacity: u8 }
 
 // Outside its image, a layer has neither.
 pub type Texel = outside | premultiplied(Sample) | straight(Paint)
+
+pub spec fn Texel.opacity(self) -> Int {
+  match self {
+    :outside => 0
+    :premultiplied(sample) => sample.opacity
+    :straight(paint) => paint.opacity
+  }
+}
+
+// The light that it adds, in 255ths of a gray.
+pub spec fn Texel.light(self) -> Int {
+  match self {
+    :outside => 0
+    :premultiplied(sample) => 255 * Int(sample.light)
+    :straight(paint) => Int(paint.gray) * paint.opacity
+  }
+}
+
+pub spec fn Texel.is_like(self, other: Texel) -> Bool {
+  @light() == other.light() and @opacity() == other.opacity()
+}
