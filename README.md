@@ -31,22 +31,34 @@ loss takes a second, but 80% takes between two and three minutes and prints 420 
 
 ## Shots
 
-    # A tower between smoke and a wall
+    # A rendered tower, between painted smoke and a wall
     frame 6 3
     layer 10 tower.pgm tower_matte.pgm 2 0
     layer 40.5 wall.pgm wall_matte.pgm 0 1
-    layer 9 smoke.pgm smoke_matte.pgm -1 -1
+    straight 9 painted_smoke.pgm smoke_matte.pgm -1 -1
 
 A shot has one line `frame WIDTH HEIGHT`, so it can't be given with `--width` or `--height`. Then come
-1 to 65,535 lines `layer DISTANCE FILL MATTE [X Y]`, in any order. Spaces or tabs separate words, CRLF
-is allowed, and blank lines and those that start with `#` are skipped.
+1 to 65,535 layers, in any order, each a line `layer DISTANCE FILL MATTE [X Y]` or
+`straight DISTANCE FILL MATTE [X Y]`. Spaces or tabs separate words, CRLF is allowed, and blank lines
+and those that start with `#` are skipped.
 
 - DISTANCE is digits with an optional fraction, and is compared exactly. The smallest is nearest, and
   no two may be equal.
 - FILL and MATTE are PGM images (P2 or P5, maximum 255) of equal size, relative to the shot's folder.
-  The matte is the opacity. The fill is the light that's added, already multiplied by the matte, so it
-  may never exceed it.
+  The matte is the opacity.
 - X Y places the image's top left corner, and may be negative. What's outside the frame is cut off.
+
+The two kinds of line differ only in what the fill means. A shot may mix them, even for the same images.
+
+- **Use `layer` if the fill is already multiplied by the matte,** as a renderer's usually is, so that
+  it fades to black where the matte does. The fill is the light that's added, and may never exceed the
+  matte.
+- **Use `straight` if the fill is the paint's own gray,** as a paint program saves it. The light that's
+  added is fill × matte / 255, with no rounding, so 200 under a matte of 51 adds 40. Any fill is
+  allowed, and where the matte is 0 the layer is empty.
+
+With the wrong line, a painted layer is refused as too bright or glows, and a rendered one comes out
+too dark wherever it's translucent.
 
 There's a node for each layer, unless `--nodes` says otherwise. With L layers and N nodes, node i has
 the layers from i×L/N up to but excluding (i+1)×L/N, both rounded down. The report lists them under
@@ -60,6 +72,9 @@ Exact numbers are costly where many layers overlap:
 | 65,535 images of 8x8, scattered over 1920x1080 | 8 | 15 s | 1.3 GB |
 | 65,535 translucent layers that each fill 4x4 | 65,535 | 16 s | 760 MB |
 | The same | 8 | 0.5 s | 23 MB |
+
+A straight layer's numbers are twice as long, in the traffic too. With straight layers, the first two
+shots cost about the same, and the last two take about twice the time.
 
 ## How it works
 
@@ -90,14 +105,17 @@ Exact numbers are costly where many layers overlap:
 These take the layers as the renderer draws them, and end at each pixel's gray. They don't say that a
 run ends, or that it never panics.
 
-**A shot** (src/shot.stet and src/stack.stet)
+**A shot** (src/shot.stet, src/stack.stet and src/pixel.stet)
 - Its picture is the exact composite of all its layers, rounded once, whatever the number of nodes,
   the losses or the crashes.
+- In that composite, a straight layer adds exactly its fill times its matte, over 255, and is empty
+  where its matte is 0. Among any other layers, it gives the same grays as an ordinary one that adds
+  the same light through the same matte.
 - Its layers are in order of distance, with no two the same. Sorting them loses none, and gives the
   same shot whatever order they came in.
 
 These start from the layers as they were read and placed. Reading the shot, its distances and its
-images, and placing an image in the frame, are only tested.
+images, telling the two kinds of line apart, and placing an image in the frame, are only tested.
 
 **The output file**
 - No file is changed unless the run has finished a picture, and then only by the standard library's
@@ -139,9 +157,9 @@ does each duty just once, or what the other survivors really hold.
   worked out again from the scene's samples.
 - The built-in scene: however many slices there are, the picture agrees with a model of the unsliced
   scene. So within one of its slices, that smoke stays behind a solid object is only tested.
-- Generated shots agree with a model that paints their images from back to front, and have the
-  built-in scene's schedule, ticks and recovery. Examples cover which node has which layers, and what's
-  refused.
+- Generated shots, with both kinds of layer, agree with a model that paints their images from back to
+  front, and have the built-in scene's schedule, ticks and recovery. Examples cover which node has which
+  layers, and what's refused.
 - An output file is the old one or the whole picture, after a kill, a power cut or a failing disk.
 - The drawing, the options and the exit codes, and that the same options give the same run.
 
