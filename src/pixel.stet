@@ -1,7 +1,6 @@
 // Exact compositing. A pixel is a pair of fractions that are never rounded, so it makes no
 // difference how layers are grouped, as long as they stay in order.
 import big { Nat }
-import hint
 import ./scene { Sample, Scene }
 import ./stack { composite }
 import ./texel { Paint, Texel }
@@ -135,31 +134,28 @@ pub spec fn Pixel.value(self) -> Fractions {
 
 pub fn Pixel.empty() -> Pixel { Pixel { blend: none } }
 
+fn Pixel.blended(light: u64, through: u64, scale: u64) -> Pixel {
+  Pixel {
+    blend: Frozen.of(Blend {
+      light: Nat.from_u64(light),
+      through: Nat.from_u64(through),
+      scale: Nat.from_u64(scale),
+    }),
+  }
+}
+
 pub fn Pixel.of(sample: Sample) -> Pixel {
   claim result.value() == fractions_of(sample)
 
   if sample.opacity == 0 { return Pixel.empty() }
-  Pixel {
-    blend: Frozen.of(Blend {
-      light: Nat.from_u64(sample.light),
-      through: Nat.from_u64(255 - sample.opacity),
-      scale: Nat.from_u64(255),
-    }),
-  }
+  Pixel.blended(sample.light, 255 - sample.opacity, 255)
 }
 
 // The scale stays the same even where the light would divide by 255, so that a layer's numbers are
 // all of one length, and it can be sent without their lengths.
 fn Pixel.of_paint(paint: Paint) -> Pixel {
-  hint.no_inline()  // Inlined into a stack's recursion, this slows down ordinary layers too.
   if paint.opacity == 0 { return Pixel.empty() }
-  Pixel {
-    blend: Frozen.of(Blend {
-      light: Nat.from_u64(u64(paint.gray) * paint.opacity),
-      through: Nat.from_u64(255 * u64(255 - paint.opacity)),
-      scale: Nat.from_u64(255 * 255),
-    }),
-  }
+  Pixel.blended(u64(paint.gray) * paint.opacity, 255 * u64(255 - paint.opacity), 255 * 255)
 }
 
 pub fn Pixel.of_texel(texel: Texel) -> Pixel {

@@ -1,5 +1,4 @@
 // These tests run whole simulations on shots.
-import arrays
 import big { Nat }
 import ./central
 import ./crash { Crash }
@@ -128,19 +127,16 @@ fn picture_of(cards: [Card], nodes: FewNodes) -> List<u8> {
   outcome.picture?.shades else panic("nobody crashed")
 }
 
+fn dab(gray: u8, opacity: u8) -> Paint { Paint { gray, opacity } }
+fn lit(light: u8, opacity: u8) -> Sample { Sample { light, opacity } }
+
 test "among any others, a straight layer looks like an ordinary one that adds the same light" (
   cards: Cards,
   place: u8,
   nodes: FewNodes,
 ) {
-  paints = arrays.map(
-    [(200, 51), (255, 102), (100, 255), (90, 0), (78, 85), (0, 204)],
-    ((gray, opacity)) => Paint { gray: u8(gray), opacity: u8(opacity) },
-  )
-  samples = arrays.map(
-    [(40, 51), (102, 102), (100, 255), (0, 0), (26, 85), (0, 204)],
-    ((light, opacity)) => Sample { light: u8(light), opacity: u8(opacity) },
-  )
+  paints = [dab(200, 51), dab(255, 102), dab(100, 255), dab(90, 0), dab(78, 85), dab(0, 204)]
+  samples = [lit(40, 51), lit(102, 102), lit(100, 255), lit(0, 0), lit(26, 85), lit(0, 204)]
 
   at = place % (cards.size + 1)
   expect picture_of(with_card(cards, at, :straight(paints)), nodes)
@@ -148,7 +144,7 @@ test "among any others, a straight layer looks like an ordinary one that adds th
 }
 
 test "a straight layer's numbers are sent as two bytes each, and not where its matte is 0" {
-  paints = arrays.map([1, 51, 0, 255, 7, 0], opacity => Paint { gray: 200, opacity: u8(opacity) })
+  paints = [dab(200, 1), dab(200, 51), dab(200, 0), dab(200, 255), dab(200, 7), dab(200, 0)]
   frame = Scene.of_shot(shot_of([Card { image: :straight(paints), left: 0, top: 0 }]), 1)
 
   // There's a header, and then two runs of two pixels.
