@@ -93,52 +93,61 @@ shots cost about the same, and the last two take about twice the time.
 
 ## What's proved
 
-**The picture**
-- Whatever is lost and whoever crashes, a picture that the simulation finishes is whole. Each pixel
-  has each layer exactly once, in depth order, and is a single machine's exact result, rounded once.
-- Every partial result is exact in the same way, for its own depths.
-- Only adjoining depth ranges are merged, with the nearer one in front.
-- In that exact result, nothing shows from behind a solid object, and no pixel is brighter than white.
-- A run that ends has a picture, unless every node was due to crash, and long enough before the end
-  for its last messages to arrive.
+None of this says that a run ends, or that it never panics or runs out of memory.
 
-These take the layers as the renderer draws them, and end at each pixel's gray. They don't say that a
-run ends, or that it never panics.
+**The picture**
+- Whatever is lost and whoever crashes, a finished picture is whole. Each pixel has each slice exactly
+  once, in depth order, and is a single machine's exact result, rounded once.
+- Every partial result is exact for its own depths.
+- Only adjoining depth ranges are merged, with the nearer one in front.
+- Nothing shows from behind a slice where it's solid, and no pixel is brighter than white.
+- A run only ends without a picture if every node was due to crash, and their last messages have had
+  time to arrive.
+
+How the built-in scene is drawn into slices is only tested. So is turning the finished grays into the
+drawing or into PGM text.
 
 **A shot** (src/shot.stet, src/stack.stet and src/pixel.stet)
 - Its picture is the exact composite of all its layers, rounded once, whatever the number of nodes,
   the losses or the crashes.
-- In that composite, a straight layer adds exactly its fill times its matte, over 255, and is empty
-  where its matte is 0. Among any other layers, it gives the same grays as an ordinary one that adds
-  the same light through the same matte.
+- A straight layer adds exactly its fill times its matte, over 255, and is empty where its matte is 0.
+  Among any other layers, it gives the same grays as an ordinary one that adds the same light through
+  the same matte.
 - Its layers are in order of distance, with no two the same. Sorting them loses none, and gives the
   same shot whatever order they came in.
 
-These start from the layers as they were read and placed. Reading the shot, its distances and its
-images, telling the two kinds of line apart, and placing an image in the frame, are only tested.
+These hold for the shot that the simulation is given. Getting it from your files is only tested: the
+frame's size, the images and where they're placed, which kind each line is, and that distances are
+read so as to compare as numbers, with 9 before 10.
 
 **The output file**
 - No file is changed unless the run has finished a picture, and then only by the standard library's
-  all-or-nothing save. The text that's saved is only tested.
+  save.
+
+That save is all or nothing for an ordinary file, or a link to one. A pipe, standard output or an open
+descriptor such as /dev/fd/3 is written directly, so a failure can leave part of a picture there.
 
 **The schedule,** for any number of nodes and any size of picture
-- Each pixel has exactly one owner in each group, and each member's share is less than a pixel from
-  an even one.
-- The duties that the schedule gives a node are all that it owns, and nothing else. A merge expects
-  every pixel of both halves, and only from its owner.
+- In each group of nodes that merges, each pixel has exactly one owner, and each member's share is
+  less than a pixel from an even one.
+- The schedule gives a node all the pixels that it owns, and no others.
+- A merge expects every pixel from both halves of its group, and only from that pixel's owner there.
 
 **Reuse,** for each node, whatever messages reach it (src/node.stet and src/recovery.stet)
-- A node keeps every partial result that it makes or is sent, and finds any pixel that it holds. It
-  only merges or hands over what it has.
-- It makes a note each time that it renders or merges.
-- It only makes another node's result if it doesn't already hold all of it, and has given up on the
-  owner. It must also have given up on the owner of each larger result that those pixels go into, up
-  to one of its own or to the finished picture. So it never goes past a node that it believes is alive.
+- Until it crashes, a node keeps every partial result that it makes or is sent, and finds any pixel
+  that it holds. It only merges or hands over what it has.
+- It records each render and merge as it does it.
+- It only makes another node's result if it has given up on that node, and doesn't already hold all
+  of the result.
+- It must also have given up on the owner of each larger result that those pixels go into, up to one
+  of its own or to the finished picture. While it believes such an owner is alive, it leaves the work
+  to that node.
 - So two nodes never make the same pixel of a result, unless one has given up on the other, or both
   have given up on the owner of that pixel of the finished picture.
 
-These stop at what one node holds and believes. They don't say when it gives up on another, that it
-does each duty just once, or what the other survivors really hold.
+These are about what one node holds and believes. So the whole rule, that surviving results are reused
+wherever they fit, is only tested. So are when a node gives up on another, that it does its own work
+just once, and that the report shows what it recorded.
 
 ## What's only tested
 
