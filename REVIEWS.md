@@ -62,3 +62,52 @@ I saw each of these, and each could be meant.
 README.md's other warnings held, and the owner has already ruled on them. With 2,048 of 4,096 nodes
 crashed, a run took 94 s and printed 619 MB. With 100 nodes, 30% loss and one crash, a live node was
 given up on in each of 5 runs.
+
+## 2027-01-09, a second review, of commit 968813a
+
+I looked where the first review didn't, and found no wrong picture, lost data or panic. There's one
+small bug, again of cost. The code hasn't changed since the first review, so its two bugs still stand,
+and they matter more than this one.
+
+### What I tried
+- The tickets' promises that old runs stay as they were. 1,000 random runs of the built-in scene
+  matched a build of d17ef37 byte for byte, and 1,000 shots without `straight` matched 3b47d6d. They
+  had up to 24 nodes, 70% loss, repeated crashes and extreme seeds, and 169 ended with no picture.
+- The traffic of 1,000 random shots without faults, with both kinds of line and up to 400 layers. The
+  partial results in both columns, and the strips, agreed with a separate count from the mattes.
+- NOTES.md's bound of 4 grays for slicing, in a C copy of the renderer, at every point of the stage. I
+  used 1 to 1,000 slices in the mist, and 1 to 60 above it. The worst was 3.67.
+- `..` through a linked folder, a NUL in a name, odd offsets, comments around a PGM's grays, and output
+  to dangling links, loops, folders, a 255-byte name and a closed standard output.
+- Two runs saving to one file while being killed at random, 100 times. It was always a whole picture.
+- 65,535 different images at distances of 500 digits, an 8000x8000 image in a small frame, HD shots
+  with 99% loss or one survivor, long rows of crashed nodes, and very high patience.
+
+### Bug
+**3. With more nodes than pixels, a row of crashed nodes can take minutes, where the same row moved
+along by one takes seconds.**
+- Input: 4,000 neighbors crash, which is 6% of the farm, and no message is lost. README.md's table has
+  a shot of this size, with as many nodes.
+
+      tmp/main --nodes 65535 --width 4 --height 4 $(seq -f '--crash %g@0' 32767 36766)
+
+- Right answer: the picture, in seconds. With `32768 36767` it takes 4.6 s and finishes at tick 983,
+  and the report is as long, at 40 MB. README.md says that heavy faults on a large farm are slow, but
+  these two runs have equally heavy faults.
+- What it did: it finished after 250 s, at tick 324,090. Each crashed node in the row adds 81 ticks,
+  as the `Recovery` section shows. At the default size it's mostly the ticks that suffer. With 16,384
+  nodes, crashing 9023 to 9663 gives tick 52,655 in 39 s, and 9024 to 9664 gives tick 821 in 30 s.
+
+### For the owner to decide
+I saw each of these, and each could be meant.
+- **Should a very high `--patience` cost real time?** README.md suggests raising it, and names no cost.
+  `--nodes 1000 --patience 100000 --crash 1@0` took 354 s, for 2 million ticks of waiting. With 10,000
+  it took 36 s. Without a crash, raising it can help a lot: 1,000 nodes at 80% loss take 3.5 s with
+  `--patience 1000`, where README.md gives two to three minutes for the default.
+- **Should a shot be able to name a device or a pipe as an image?** NOTES.md only warns that a
+  stranger's shot can show any PGM file. With `layer 1 /dev/zero m.pgm`, it used up a 4 GB limit in
+  under 2 s and exited 102. With a named pipe that nobody writes to, it just waits.
+- **Should `Slices` escape control characters?** A fill named with the terminal's code for clearing the
+  screen is printed as it is, though a refusal escapes the same name.
+- **Should a lone carriage return in a comment be refused?** In `# front<CR>layer 1 a.pgm a.pgm`, which
+  some editors show as two lines, the layer is skipped with no warning.
