@@ -319,3 +319,34 @@ test "a shot with straight lines is refused for the same faults" with scenarios 
     expect result.exit_code == 2 and result.stdout == "" and result.stderr.contains(complaint)
   })
 }
+
+const take_shot = "frame 3 1\nlayer 1 a.pgm m.pgm\nstraight 2 m.pgm m.pgm 1 0\n"
+const take_picture = "P2\n3 1\n255\n10 23 2\n"
+
+fn with_take(body: fn()) {
+  with_tool(() => {
+    write_file("take/a.pgm", "P2\n2 1\n255\n10 20\n")
+    write_file("take/m.pgm", "P2\n2 1\n255\n30 20\n")
+    write_file("take/a.shot", take_shot)
+    body()
+  })
+}
+
+test "an output that is the shot's own file is refused" with scenarios {
+  output = each("take/a.shot", "./take/../take/a.shot")
+  with_take(() => {
+    expect run_command("--shot take/a.shot --output {output}")
+      == CommandResult { exit_code: 2, stderr: "layers: --output is the shot's own file\n" }
+    expect read_file("take/a.shot") == take_shot
+    expect run_command("--shot take/a.shot --output -") == CommandResult { stdout: take_picture }
+  })
+}
+
+test "the output may be one of the shot's images, or a copy of the shot" with scenarios {
+  output = each("take/a.pgm", "a.shot")
+  with_take(() => {
+    write_file("a.shot", take_shot)
+    expect run_command("--shot take/a.shot --output {output}").exit_code == 0
+    expect read_file(output) == take_picture
+  })
+}
