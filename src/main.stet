@@ -50,8 +50,15 @@ fn load_scene(options: Options) -> Scene {
 }
 
 // A file is replaced all at once, or not at all.
-fn write_picture(picture: Strip, output: cli.FileOrDash) {
-  claim never uses files except [io.save_or_print]
+fn write_picture(picture: Strip, output: cli.FileOrDash, shot: cli.File?) {
+  claim never uses files except [files.read, io.save_or_print]
+
+  // It only saves to a path that it has just found not to lead to the shot.
+  claim before io.save_or_print(target, _) {
+    if target is some(path) and shot is some(file) {
+      io.is_same_file(file.path(), path) returned false
+    }
+  }
 
   io.save_or_print(output.path(), add => add(picture.image().plain_text()))
 }
@@ -59,8 +66,13 @@ fn write_picture(picture: Strip, output: cli.FileOrDash) {
 fn main() -> u8 {
   // No file is touched unless the run has finished a picture, and then that's the one that's saved.
   claim never uses files except [files.read, write_picture]
-  claim before write_picture(picture, _) {
+  claim before write_picture(picture, _, _) {
     any simulation.run(_) returned outcome { outcome.picture == picture }
+  }
+
+  // The save is told which shot the command line named.
+  claim before write_picture(_, _, shot) {
+    any cli.read<Options>(_, _, _, _, _) returned given { given.shot == shot }
   }
 
   options = cli.read<Options>("layers") catch e { return cli.report(e) }
@@ -88,7 +100,7 @@ fn main() -> u8 {
   if outcome.picture is some(picture) {
     if picture != baseline.picture { panic("both pictures are the single machine's") }
     if options.output is some(output) {
-      write_picture(picture, output) catch e {
+      write_picture(picture, output, options.shot) catch e {
         exit_code = io.report(3, "layers: the picture couldn't be written: {e}")
       }
     }
