@@ -30,6 +30,7 @@ SPEC.md is a short brief. These are the answers that the program gives where it'
 8. An output file is a whole finished picture, or untouched.
 9. A shot's schedule, ticks and recovery are the built-in scene's for the same size, nodes and faults.
 10. A straight layer looks the same as an ordinary one that adds the same light through the same matte.
+11. No run changes its shot file.
 
 ## Other rules
 - `--seed` only changes what the network does. The number of nodes is also the number of slices. Each
@@ -43,6 +44,9 @@ SPEC.md is a short brief. These are the answers that the program gives where it'
   stranger can show any PGM file that its user can read.
 - Only whitespace may follow a plain image's last gray. A raw image with a spare byte is refused.
 - `--output` may name one of the shot's own images, since those are all read first.
+- A run whose standard output is the shot's file, as after `>> a.shot`, is refused like such an
+  `--output`. If the output only comes to lead to the shot during the run, it isn't written, and the
+  exit code is 3.
 - If the disk fails just after the output file was replaced, the exit code is 3, though the file may
   already be the whole new picture.
 - A message takes 1 to 3 ticks, whatever its size. Rendering and merging take no time. A request is

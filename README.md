@@ -23,6 +23,7 @@ couldn't be written and 102 if a request for memory was refused.
 `--output FILE` writes the picture, against black, as plain PGM, and leaves the drawing out of the
 report. If there's no picture or it can't be written, the report is still printed, and the file stays
 as it was. `--output -` prints the image in place of the report, or nothing if it's unfinished.
+An output that is the shot's own file, by any path or link, is refused with exit code 2.
 
 The built-in scene takes up to about 100 bytes of memory per node per pixel, and more under heavy
 faults. At the default size, 1,000 nodes take under a second, and 16,384 take about 3 seconds and
@@ -123,6 +124,8 @@ read so as to compare as numbers, with 9 before 10.
 **The output file**
 - No file is changed unless the run has finished a picture, and then only by the standard library's
   save.
+- The picture is only saved to a path that the standard library has just found not to be the shot's
+  file. That's checked on every save. The refusal before compositing is only tested.
 
 That save is all or nothing for an ordinary file, or a link to one. A pipe, standard output or an open
 descriptor such as /dev/fd/3 is written directly, so a failure can leave part of a picture there.

@@ -35,6 +35,8 @@ Options is cli.Cli {
   output as "--output FILE"
 }
 
+fn Options.prints_picture(self) -> Bool { @output is some(output) and output.file() is none }
+
 fn load_scene(options: Options) -> Scene {
   if options.shot is some(file) {
     shot = shot_file.read(file.path())
@@ -49,6 +51,23 @@ fn load_scene(options: Options) -> Scene {
   }
 }
 
+// Names the output that leads to the shot's own file, if one does. A path that can't be looked at
+// is left for `write_picture` to report.
+fn output_onto_shot(options: Options) -> Str? {
+  shot = (try options.shot).path()
+  if options.output?.path() is some(path) and (io.is_same_file(shot, path) catch _ { false }) {
+    return "--output"
+  }
+
+  if not (is_printed_to(shot) catch _ { false }) { return none }
+  if options.prints_picture() { "--output" } else { "standard output" }
+}
+
+// A terminal doesn't count, since a shot may be typed at the one that shows its report.
+fn is_printed_to(file: Path) -> Bool {
+  io.stat(file)?.kind == :file and io.is_same_file(file, "/dev/stdout")
+}
+
 // A file is replaced all at once, or not at all.
 fn write_picture(picture: Strip, output: cli.FileOrDash, shot: cli.File?) {
   claim never uses files except [files.read, io.save_or_print]
@@ -58,6 +77,11 @@ fn write_picture(picture: Strip, output: cli.FileOrDash, shot: cli.File?) {
     if target is some(path) and shot is some(file) {
       io.is_same_file(file.path(), path) returned false
     }
+  }
+
+  // A link may have changed during the run, or the first look may have failed.
+  if output.path() is some(path) and shot is some(file) and io.is_same_file(file.path(), path) {
+    fail io.error(path, :changed)
   }
 
   io.save_or_print(output.path(), add => add(picture.image().plain_text()))
@@ -76,6 +100,10 @@ fn main() -> u8 {
   }
 
   options = cli.read<Options>("layers") catch e { return cli.report(e) }
+  if output_onto_shot(options) is some(name) {
+    return io.report(2, "layers: {unquoted_line(name)} is the shot's own file")
+  }
+
   frame = load_scene(options) catch fault {
     return io.report(2, "layers: {unquoted_line(fault.message)}")
   }
@@ -106,8 +134,7 @@ fn main() -> u8 {
     }
   }
 
-  is_picture_printed = options.output is some(output) and output.file() is none
-  if not is_picture_printed {
+  if not options.prints_picture() {
     text = report.full_text(frame, outcome, baseline, with_drawing: options.output is none)
     io.write_stdout(text) catch e { return io.report(3, "layers: output was lost: {e}") }
   }
