@@ -350,3 +350,21 @@ test "the output may be one of the shot's images, or a copy of the shot" with sc
     expect read_file(output) == take_picture
   })
 }
+
+test "a shot that was saved on Windows may begin with a byte order mark" with scenarios {
+  with_take(() => {
+    write_file(
+      "take/w.shot",
+      "\u{feff}frame 3 1\r\nlayer 1 a.pgm m.pgm\r\nlayer 2 a.pgm m.pgm 1 0\r\n",
+    )
+    expect run_command("--shot take/w.shot --output -")
+      == CommandResult { stdout: "P2\n3 1\n255\n10 29 20\n" }
+
+    write_file(
+      "take/w.shot",
+      "\u{feff}# Saved with a mark\r\nframe 3 1\r\n\u{feff}layer 1 a.pgm m.pgm\r\n",
+    )
+    result = run_command("--shot take/w.shot --output -")
+    expect result.exit_code == 2 and result.stdout == "" and result.stderr.contains("line 3")
+  })
+}
