@@ -93,3 +93,29 @@ test "both kinds of line may name the same images, in either order" {
     Texel.straight(Paint { gray: 10, opacity: 30 }),
   ]
 }
+
+const mark = "\u{feff}"
+
+table Line | text: Str {
+  blank    | ""
+  comment  | "# a comment"
+  frame    | "frame 2 2"
+  indented | " \tframe 2 2"
+  layer    | "layer 1 a m"
+  straight | "straight 2 a m 1 0"
+}
+
+test "a shot means the same however its editor marks the start and ends the lines" {
+  texts = [each(Line.all).text, each(Line.all).text, each(Line.all).text]
+  plain = texts.join("\n")
+  saved = mark + texts.join(each("\n", "\r\n"))
+  expect fault_in(saved) == fault_in(plain)
+  if fault_in(plain) == "no fault" { expect shot_of(saved) == shot_of(plain) }
+}
+
+test "a byte order mark is only skipped once, at the very start" {
+  expect fault_in("{mark}{mark}frame 1 1") == "line 1: expected `frame WIDTH HEIGHT`"
+  expect fault_in(" {mark}frame 1 1") == "line 1: expected `frame WIDTH HEIGHT`"
+  expect fault_in("\n{mark}frame 1 1") == "line 2: expected `frame WIDTH HEIGHT`"
+  expect fault_in("frame 1 1\n# {mark}\nlayer 1 a m") == "no fault"
+}
