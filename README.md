@@ -41,7 +41,7 @@ loss takes a second, but 80% takes between two and three minutes and prints 420 
 A shot has one line `frame WIDTH HEIGHT`, so it can't be given with `--width` or `--height`. Then come
 1 to 65,535 layers, in any order, each a line `layer DISTANCE FILL MATTE [X Y]` or
 `straight DISTANCE FILL MATTE [X Y]`. Spaces or tabs separate words, CRLF is allowed, and blank lines
-and those that start with `#` are skipped.
+and those that start with `#` are skipped. So is one UTF-8 byte order mark at the very start.
 
 - DISTANCE is digits with an optional fraction, and is compared exactly. The smallest is nearest, and
   no two may be equal.

@@ -143,11 +143,13 @@ fn folder_of(file: Path) -> Text {
   if path.find_last('/') is some(slash) { path[..slash] } else { "." }
 }
 
+const byte_order_mark = "\u{feff}"
+
 pub fn read(file: Path) -> Shot {
   contents = io.read(file) catch e { fail Fault { message: "{file}: {e.reason}" } }
   folder = folder_of(file)
   var draft = Draft {}, line_number = 0
-  for line in contents.split('\n') {
+  for line in (contents.strip_prefix(byte_order_mark) else contents).split('\n') {
     line_number += 1
     draft.add_line(folder, line.strip_suffix("\r") else line, line_number) catch fault {
       fail Fault { message: "{file}: line {line_number}: {fault.message}" }
