@@ -368,3 +368,28 @@ test "a shot that was saved on Windows may begin with a byte order mark" with sc
     expect result.exit_code == 2 and result.stdout == "" and result.stderr.contains("line 3")
   })
 }
+
+const sparks_report: [u8] = embed "../test/sparks.out"
+const dots_report: [u8] = embed "../test/dots.out"
+
+test "a strip's black pixels aren't charged for" with scenarios {
+  with_tool(() => {
+    write_file("spark.pgm", "P2\n2 2\n255\n200 100\n50 0\n")
+    write_file("spark_matte.pgm", "P2\n2 2\n255\n255 128\n64 255\n")
+    write_file(
+      "sparks.shot",
+      "frame 20 4\nlayer 1 spark.pgm spark_matte.pgm 3 0\nlayer 2 spark.pgm spark_matte.pgm 12 0\n",
+    )
+    expect run_command("--shot sparks.shot") == CommandResult { stdout: sparks_report.utf8_lossy() }
+  })
+}
+
+test "a strip is charged a byte for every pixel where that comes to less" with scenarios {
+  with_tool(() => {
+    write_file("dots.pgm", "P2\n12 1\n255\n90 0 90 0 90 0 90 0 90 0 90 0\n")
+    write_file("bar.pgm", "P2\n4 1\n255\n60 60 60 60\n")
+    write_file("dots.shot", "frame 12 2\nlayer 1 dots.pgm dots.pgm\nlayer 2 bar.pgm bar.pgm 8 1\n")
+    expect run_command("--shot dots.shot --output dots.pgm")
+      == CommandResult { stdout: dots_report.utf8_lossy() }
+  })
+}
