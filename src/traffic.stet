@@ -39,6 +39,13 @@ fn piece_bytes(piece: Piece) -> Int {
 }
 
 fn bytes_of(message: Message) -> Int {
+  // However much of a strip is black, only its other pixels can add to what it costs. Each of those
+  // is paid for, and a strip never costs more than a byte for every pixel.
+  claim if message is :strip(strip) {
+    lit = strip.shades.count(shade => shade > 0)
+    lit <= result - 16 <= min(5 * lit, strip.shades.size)
+  }
+
   header_bytes + match message {
     :ask(_) | :alive => 0
     :piece(piece) => piece_bytes(piece)

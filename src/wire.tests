@@ -1,5 +1,5 @@
-// A slow model of how large a message is. It counts the scene's samples, and never looks at the
-// pixels that the message holds.
+// A slow model of how large a message is. For a piece it counts the scene's samples, and never
+// looks at the pixels that the message holds.
 import big { Nat }
 import ./message { Message }
 import ./scene { Scene }
@@ -51,10 +51,15 @@ fn block_bytes(frame: Scene, block: Block) -> Int {
   total
 }
 
+fn grays_bytes(grays: [u8]) -> Int {
+  runs = grays.split_where(gray => gray == 0).filter(run => not run.is_empty())
+  min(runs.sum(run => 4 + run.size), grays.size)
+}
+
 pub fn size_of(message: Message) -> Int {
   match message {
     :ask(_) | :alive => 16
     :piece(piece) => 16 + block_bytes(piece.scene, piece.block)
-    :strip(strip) => 16 + strip.region.length()
+    :strip(strip) => 16 + grays_bytes(strip.shades)
   }
 }
