@@ -87,7 +87,9 @@ shots cost about the same, and the last two take about twice the time.
 - **Recovery** (src/node.stet). A node repeats a request until it's met. If a partner stays silent,
   the node stands in for it, for just the pixels that it needs. It fetches the largest partial results
   that survive, and renders a lost layer again only where there's none.
-- **Traffic** (src/traffic.stet). Empty pixels aren't sent, but exact numbers grow with each layer.
+- **Traffic** (src/traffic.stet). Empty pixels aren't sent. Nor are a finished strip's black ones: it's
+  charged a byte for each other pixel and 4 for each run of them, which may go on from row to row, or
+  a byte for every pixel if that's less. But exact numbers grow with each layer.
   So the swap sends more bytes in all than central assembly does, and its gain is at the busiest
   machine: about half the bytes with 6 nodes, and a quarter with 64. From a few hundred nodes on, most
   layers are nearly empty and the gain shrinks. At the default size there's none with 2,000.
@@ -130,6 +132,10 @@ read so as to compare as numbers, with 9 before 10.
 That save is all or nothing for an ordinary file, or a link to one. A pipe, standard output or an open
 descriptor such as /dev/fd/3 is written directly, so a failure can leave part of a picture there.
 
+**The traffic**
+- After its header, a strip is charged from 1 to 5 bytes for each pixel that isn't black, and never
+  more than a byte for every pixel. The exact charge, and every other, is only tested.
+
 **The schedule,** for any number of nodes and any size of picture
 - In each group of nodes that merges, each pixel has exactly one owner, and each member's share is
   less than a pixel from an even one.
@@ -166,7 +172,7 @@ just once, and that the report shows what it recorded.
 - When a node is given up on, whom the display asks in its place, and that nodes crash when they're
   due to.
 - The printed schedule, recovery and traffic agree with a recording of every message. The sizes are
-  worked out again from the scene's samples.
+  worked out again from the scene's samples, and from a strip's grays.
 - The built-in scene: however many slices there are, the picture agrees with a model of the unsliced
   scene. So within one of its slices, that smoke stays behind a solid object is only tested.
 - Generated shots, with both kinds of layer, agree with a model that paints their images from back to

@@ -38,6 +38,24 @@ fn piece_bytes(piece: Piece) -> Int {
   total
 }
 
+// A strip leaves out its black pixels in the same way, unless that would make it longer.
+fn strip_bytes(shades: [u8]) -> Int {
+  var total = 0, is_in_run = false
+  for i, shade in shades {
+    invariant shades[..i].count(gray => gray > 0) <= total
+    invariant total <= (1 + run_bytes) * shades[..i].count(gray => gray > 0)
+
+    if shade > 0 {
+      if not is_in_run { total += run_bytes }
+      total += 1
+    }
+
+    is_in_run = shade > 0
+  }
+
+  min(total, shades.size)
+}
+
 fn bytes_of(message: Message) -> Int {
   // However much of a strip is black, only its other pixels can add to what it costs. Each of those
   // is paid for, and a strip never costs more than a byte for every pixel.
@@ -49,7 +67,7 @@ fn bytes_of(message: Message) -> Int {
   header_bytes + match message {
     :ask(_) | :alive => 0
     :piece(piece) => piece_bytes(piece)
-    :strip(strip) => strip.shades.size
+    :strip(strip) => strip_bytes(strip.shades)
   }
 }
 

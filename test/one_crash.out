@@ -31,10 +31,10 @@ Reused 2 surviving partial results, and rendered 48 layer pixels again.
 Traffic
                               this run  central assembly
 messages                            35                 3
-bytes in all                     1,066               408
+bytes in all                     1,042               408
   partial results                  474               408
-  finished strips                  192                 0
+  finished strips                  168                 0
   results sent again                 0                 0
   requests and signs of life       400                 0
 bytes to the busiest machine       306               408
-Against central assembly with no faults: 261% of the bytes, and 75% at the busiest machine.
+Against central assembly with no faults: 255% of the bytes, and 75% at the busiest machine.
