@@ -12,7 +12,7 @@ pub data Layer { distance: Distance, fill_name: Text, cutout: Frozen<Cutout>, le
 
 pub fn Layer.has_row(self, y: Size) -> Bool { y - @cutout.height < @top <= y }
 
-fn Layer.has_column(self, x: Size) -> Bool { x - @cutout.width < @left <= x }
+pub fn Layer.has_column(self, x: Size) -> Bool { x - @cutout.width < @left <= x }
 
 // Where its image doesn't reach, a layer is empty.
 pub fn Layer.sample(self, x: Size, y: Size) -> Texel {

@@ -31,6 +31,8 @@ pub spec fn are_alike(a: [Layer], b: [Layer], x: Size, y: Size) -> Bool {
 
 // Merging by halves keeps most of the numbers short, however deep the stack is.
 fn pixel_at(layers: [Layer], x: Size, y: Size) -> Pixel {
+  // No time goes on a layer whose image is somewhere else, whatever its shape.
+  proved require every layer in layers { layer.has_column(x) and layer.has_row(y) }
   claim result.value() == composite(layers, x, y)
 
   if layers.is_empty() { return Pixel.empty() }

@@ -1,5 +1,5 @@
 #!/bin/sh
-# Tall layers cost about what wide ones do.
+# Tall layers cost about what wide ones do, with as many as are allowed.
 set -e
 
 # Writes NAME.shot, which scatters COUNT layers of WIDTH by HEIGHT over a frame.
@@ -26,6 +26,11 @@ take_about_as_long() {
   }
 }
 
-scatter wide 20000 200 1 1920 1080
-scatter tall 20000 1 200 1920 1080
+scatter wide 65535 200 1 1920 1080
+scatter tall 65535 1 200 1920 1080
 take_about_as_long --nodes 8
+
+# So does a tall frame.
+scatter wide 65535 3 2 65535 16
+scatter tall 65535 2 3 16 65535
+take_about_as_long --nodes 1
