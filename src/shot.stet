@@ -22,19 +22,22 @@ pub fn Layer.sample(self, x: Size, y: Size) -> Texel {
   @cutout.samples[(y - @top) * @cutout.width + (x - @left)]
 }
 
+// Rendering picks layers out over and over, so they're frozen to be cheap to copy.
 pub type Shot {
   pub readonly width: Count,
   pub readonly height: Count,
-  pub readonly layers: List<Layer>,
+  pub readonly layers: List<Frozen<Layer>>,
 }
   claim 1 <= @layers.size <= 65_535
 
   // The nearest is first, and no two are at the same distance.
   claim every i in 1..@layers.size { @layers[i - 1].distance < @layers[i].distance }
 
-pub spec fn has_no_tie(layers: [Layer]) -> Bool { layers.all_distinct(layer => layer.distance) }
+pub spec fn has_no_tie(layers: [Frozen<Layer>]) -> Bool {
+  layers.all_distinct(layer => layer.distance)
+}
 
-pub fn Shot.new(width: Count, height: Count, layers: [Layer]) -> Shot {
+pub fn Shot.new(width: Count, height: Count, layers: [Frozen<Layer>]) -> Shot {
   require Count.of(layers.size) is not none
   proved require has_no_tie(layers)
   claim is_permutation(result.layers, layers)
@@ -45,15 +48,15 @@ pub fn Shot.new(width: Count, height: Count, layers: [Layer]) -> Shot {
 pub proof fn order_of_lines_is_ignored(
   width: Count,
   height: Count,
-  a: List<Layer>,
-  b: List<Layer>,
+  a: List<Frozen<Layer>>,
+  b: List<Frozen<Layer>>,
 ) {
   require 1 <= a.size <= 65_535, has_no_tie(a), is_permutation(a, b)
   claim Shot.new(width, height, a) == Shot.new(width, height, b)
 }
 
 // The layers that one node has, when the shot is divided among `nodes`. There may be none.
-pub fn Shot.slice(self, node: Size, nodes: Count) -> [Layer] {
+pub fn Shot.slice(self, node: Size, nodes: Count) -> [Frozen<Layer>] {
   require node < nodes
 
   @layers[node * @layers.size / nodes..(node + 1) * @layers.size / nodes]

@@ -93,7 +93,7 @@ fn read_cutout(folder: Str, line: LayerLine) -> Cutout {
 // What the lines so far have said.
 type Draft {
   frame: (Count, Count)? = none,
-  layers: List<Layer> = [],
+  layers: List<Frozen<Layer>> = [],
   line_numbers: Map<Distance, Int> = Map(),
 
   // The key has a fill's name and a matte's, which mean something else to each kind of line.
@@ -129,13 +129,13 @@ fn Draft.add_layer(edit self, folder: Str, line: LayerLine, line_number: Int) {
   key = (line.kind, line.fill, line.matte)
   if not @cutouts.has(key) { @cutouts[key] = Frozen.of(read_cutout(folder, line)) }
   @line_numbers[line.distance] = line_number
-  @layers.push(Layer {
+  @layers.push(Frozen.of(Layer {
     distance: line.distance,
     fill_name: line.fill,
     cutout: @cutouts[key],
     left: line.left,
     top: line.top,
-  })
+  }))
 }
 
 fn folder_of(file: Path) -> Text {

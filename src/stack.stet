@@ -7,7 +7,7 @@ import ./shot { Layer, Shot }
 import ./span { Span }
 
 // The exact result of taking each layer once, with the first in front.
-pub spec fn composite(layers: [Layer], x: Size, y: Size) -> Fractions {
+pub spec fn composite(layers: [Frozen<Layer>], x: Size, y: Size) -> Fractions {
   claim result.light >= 0 and result.through >= 0 and result.scale > 0
   claim result.light + result.through <= result.scale
 
@@ -17,7 +17,7 @@ pub spec fn composite(layers: [Layer], x: Size, y: Size) -> Fractions {
 
 // A straight layer looks the same as an ordinary one that adds the same light through the same
 // matte, whatever is in front of it or behind it, and however many layers are exchanged like that.
-pub proof fn only_light_and_matte_show(a: [Layer], b: [Layer], x: Size, y: Size) {
+pub proof fn only_light_and_matte_show(a: [Frozen<Layer>], b: [Frozen<Layer>], x: Size, y: Size) {
   require are_alike(a, b, x, y)
   claim composite(a, x, y).shade() == composite(b, x, y).shade()
 
@@ -25,12 +25,12 @@ pub proof fn only_light_and_matte_show(a: [Layer], b: [Layer], x: Size, y: Size)
   equal_fractions_round_alike(composite(a, x, y), composite(b, x, y))
 }
 
-pub spec fn are_alike(a: [Layer], b: [Layer], x: Size, y: Size) -> Bool {
+pub spec fn are_alike(a: [Frozen<Layer>], b: [Frozen<Layer>], x: Size, y: Size) -> Bool {
   a.size == b.size and every i in 0..a.size { a[i].sample(x, y).is_like(b[i].sample(x, y)) }
 }
 
 // Merging by halves keeps most of the numbers short, however deep the stack is.
-fn pixel_at(layers: [Layer], x: Size, y: Size) -> Pixel {
+fn pixel_at(layers: [Frozen<Layer>], x: Size, y: Size) -> Pixel {
   // No time goes on a layer whose image is somewhere else, whatever its shape.
   proved require every layer in layers { layer.has_column(x) and layer.has_row(y) }
   claim result.value() == composite(layers, x, y)
@@ -42,28 +42,77 @@ fn pixel_at(layers: [Layer], x: Size, y: Size) -> Pixel {
   pixel_at(layers[..middle], x, y).over(pixel_at(layers[middle..], x, y))
 }
 
+// A rectangle of the frame.
+data Window { columns: Span, rows: Span }
+
+fn Window.around(region: Span, width: Count) -> Window {
+  require region.length() > 0
+  claim every at in region.start..region.end {
+    result.columns.has(at % width) and result.rows.has(at / width)
+  }
+
+  last = region.end - 1
+  rows = Span { start: region.start / width, end: last / width + 1 }
+  if rows.length() > 1 {
+    return Window { columns: Span { start: 0, end: width }, rows }
+  }
+
+  Window { columns: Span { start: region.start % width, end: last % width + 1 }, rows }
+}
+
+fn Window.is_reached_by(self, layer: Layer) -> Bool {
+  @columns.start - layer.cutout.width < layer.left < @columns.end
+    and @rows.start - layer.cutout.height < layer.top < @rows.end
+}
+
+fn Window.is_filled_by(self, layer: Layer) -> Bool {
+  @columns.end - layer.cutout.width <= layer.left <= @columns.start
+    and @rows.end - layer.cutout.height <= layer.top <= @rows.start
+}
+
+// A slice may have thousands of small layers, few of which reach any one place. So the region is
+// halved, by rows and then by columns, until each layer either fills a part or misses it.
+fn paint(edit pixels: List<Pixel>, layers: [Frozen<Layer>], width: Count, region: Span) {
+  claim pixels.size == old pixels.size + region.length()
+  claim every i in 0..old pixels.size { pixels[i] == (old pixels)[i] }
+  claim every at in region.start..region.end {
+    pixels[old pixels.size + at - region.start].value() == composite(layers, at % width, at / width)
+  }
+
+  if region.length() == 0 { return }
+  window = Window.around(region, width)
+  reaching = layers.filter(layer => window.is_reached_by(layer))
+  prove every at in region.start..region.end {
+    composite(reaching, at % width, at / width) == composite(layers, at % width, at / width)
+  } by {
+    others_add_nothing(layers, window, at % width, at / width)
+  }
+
+  if reaching.all(layer => window.is_filled_by(layer)) {
+    for at in region.start..region.end { pixels.push(pixel_at(reaching, at % width, at / width)) }
+
+    return
+  }
+
+  middle = if window.rows.length() > 1 {
+    (window.rows.start + window.rows.length() / 2) * width
+  } else {
+    region.start + region.length() / 2
+  }
+
+  paint(edit pixels, reaching, width, Span { ..region, end: middle })
+  paint(edit pixels, reaching, width, Span { ..region, start: middle })
+}
+
 // Renders a region of a frame that's `width` pixels wide.
-pub fn render(layers: [Layer], width: Count, region: Span) -> List<Pixel> {
+pub fn render(layers: [Frozen<Layer>], width: Count, region: Span) -> List<Pixel> {
   claim result.size == region.length()
   claim every i, pixel in result {
     pixel.value() == composite(layers, (region.start + i) % width, (region.start + i) / width)
   }
 
-  // A slice may have thousands of small layers, few of which reach any one row.
-  var pixels = List<Pixel>(), in_row = List<Layer>()
+  var pixels = List<Pixel>()
   pixels.reserve(region.length())
-  for at in region.start..region.end {
-    invariant pixels.size == at - region.start
-    invariant at == region.start or at % width == 0 or in_row == reaching(layers, at / width)
-    invariant every i, pixel in pixels {
-      pixel.value() == composite(layers, (region.start + i) % width, (region.start + i) / width)
-    }
-
-    (x, y) = (at % width, at / width)
-    if at == region.start or x == 0 { in_row = layers.filter(layer => layer.has_row(y)) }
-    proof other_rows_add_nothing(layers, x, y)
-    pixels.push(pixel_at(in_row, x, y))
-  }
-
+  paint(edit pixels, layers, width, region)
   pixels
 }

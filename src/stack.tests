@@ -33,15 +33,15 @@ type Cards = List<Card> where 1 <= it.size <= 12
 
 // Lists the layers from the farthest, so that they have to be sorted.
 fn shot_of(cards: [Card]) -> Shot {
-  var layers = List<Layer>()
+  var layers = List<Frozen<Layer>>()
   for i, card in reverse cards {
-    layers.push(Layer {
+    layers.push(Frozen.of(Layer {
       distance: Distance.read("{i}") else panic("it's a distance"),
       fill_name: "card",
       cutout: Frozen.of(Cutout { width: 3, height: 2, samples: card.texels() }),
       left: card.left,
       top: card.top,
-    })
+    }))
   }
 
   Shot.new(frame_width, frame_height, layers)

@@ -1,7 +1,7 @@
 // The lemmas behind the claims about a shot's picture.
 part of stack
 
-proof fn stack_splits(layers: [Layer], middle: Int, x: Size, y: Size) {
+proof fn stack_splits(layers: [Frozen<Layer>], middle: Int, x: Size, y: Size) {
   require 0 <= middle <= layers.size
   decreases layers.size
   claim composite(layers, x, y)
@@ -20,13 +20,13 @@ proof fn stack_splits(layers: [Layer], middle: Int, x: Size, y: Size) {
   }
 }
 
-spec fn reaching(layers: [Layer], y: Size) -> [Layer] { layers.filter(layer => layer.has_row(y)) }
-
-proof fn other_rows_add_nothing(layers: [Layer], x: Size, y: Size) {
+proof fn others_add_nothing(layers: [Frozen<Layer>], window: Window, x: Size, y: Size) {
+  require window.columns.has(x), window.rows.has(y)
   decreases layers.size
-  claim composite(reaching(layers, y), x, y) == composite(layers, x, y)
+  claim composite(layers.filter(layer => window.is_reached_by(layer)), x, y)
+    == composite(layers, x, y)
 
-  if layers.size > 0 { other_rows_add_nothing(layers[..layers.size - 1], x, y) }
+  if layers.size > 0 { others_add_nothing(layers[..layers.size - 1], window, x, y) }
 }
 
 // The slices up to `far` have each of the layers before the next slice once, in order.
@@ -85,7 +85,7 @@ proof fn equal_fractions_round_alike(a: Fractions, b: Fractions) {
   prove 510 * b.light + b.scale < 2 * b.scale * (gray + 1)
 }
 
-proof fn alike_stacks_are_equal(a: [Layer], b: [Layer], x: Size, y: Size) {
+proof fn alike_stacks_are_equal(a: [Frozen<Layer>], b: [Frozen<Layer>], x: Size, y: Size) {
   require are_alike(a, b, x, y)
   decreases a.size
   claim are_equal(composite(a, x, y), composite(b, x, y))
