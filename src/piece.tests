@@ -1,3 +1,8 @@
+import ./distance { Distance }
+import ./scene { Count, Sample }
+import ./shot { Cutout, Layer, Shot }
+import ./texel { Texel }
+
 const frame = Scene { width: 12, height: 6, layers: 3 }
 
 fn layer(depth: Size, region: Span = frame.pixels()) -> Piece {
@@ -18,4 +23,33 @@ test "a piece can be cut anywhere and joined again" {
 
   piece.extend(layer(1).crop(Span { start: cut, end: 72 }))
   expect piece == layer(1)
+}
+
+// Sparks of 8x8 in an HD frame, each with a node of its own.
+fn sparks(count: Count) -> Scene {
+  samples = List.filled(64, Texel.premultiplied(Sample { light: 40, opacity: 40 }))
+  cutout = Frozen.of(Cutout { width: 8, height: 8, samples })
+  layers = List.filled_by(count, i => Frozen.of(Layer {
+    distance: Distance.read("{i}") else panic("it's a distance"),
+    fill_name: "spark",
+    cutout,
+    left: 37 * i % 1912,
+    top: 53 * i % 1072,
+  }))
+
+  Scene.of_shot(Shot.new(1920, 1080, layers), count)
+}
+
+fn whole_layer(scene: Scene, depth: Size) -> Piece {
+  Piece.render(scene, Block {
+    depths: Span { start: depth, end: depth + 1 },
+    region: scene.pixels(),
+  })
+}
+
+test "a spark takes room for its own pixels, and not for the whole frame" {
+  scene = sparks(2)
+  (front, back) = (whole_layer(scene, 0), whole_layer(scene, 1))
+  expect front.pixels.size == 64
+  expect front.over(back).pixels.size == 128
 }
