@@ -12,6 +12,9 @@ pub type Piece {
 }
   claim @pixels.size == @block.region.length()
 
+  // An empty pixel takes no room, however large the region is.
+  claim every pixel in @pixels { not pixel.is_empty() }
+
   // Each pixel has each layer of the piece's depths exactly once, in order.
   claim every i, pixel in @pixels {
     pixel.value()

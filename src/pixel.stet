@@ -134,6 +134,8 @@ pub spec fn Pixel.value(self) -> Fractions {
 
 pub fn Pixel.empty() -> Pixel { Pixel { blend: none } }
 
+pub fn Pixel.is_empty(self) -> Bool { @blend is none }
+
 fn Pixel.blended(light: u64, through: u64, scale: u64) -> Pixel {
   Pixel {
     blend: Frozen.of(Blend {
