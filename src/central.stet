@@ -16,10 +16,19 @@ fn send_layer(frame: Scene, depth: Size, edit traffic: Traffic) -> Piece {
   layer
 }
 
+// It merges by halves, so that each small layer doesn't cost a pass over all those before it.
+fn merge_layers(frame: Scene, depths: Span, edit traffic: Traffic) -> Piece {
+  require depths.length() > 0
+  claim result.scene == frame and result.block == Block { depths, region: frame.pixels() }
+
+  if depths.length() == 1 { return send_layer(frame, depths.start, edit traffic) }
+  middle = depths.start + depths.length() / 2
+  front = merge_layers(frame, Span { ..depths, end: middle }, edit traffic)
+  front.over(merge_layers(frame, Span { ..depths, start: middle }, edit traffic))
+}
+
 pub fn assemble(frame: Scene) -> Assembly {
   var traffic = Traffic.new()
-  var merged = send_layer(frame, 0, edit traffic)
-  for depth in 1..frame.layers { merged = merged.over(send_layer(frame, depth, edit traffic)) }
-
+  merged = merge_layers(frame, frame.depths(), edit traffic)
   Assembly { picture: Strip.finish(merged), traffic }
 }

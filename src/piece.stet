@@ -1,25 +1,34 @@
 // Partial results. A piece can only be made by rendering, cropping, joining or merging, and each of
 // those keeps it right. So no order of messages and crashes can produce a wrong one.
-import ./pixel { Pixel, adjoining_ranges_merge, in_depth_order, layer_at }
+import ./pixel { Pixel, adjoining_ranges_merge, fractions_of, in_depth_order, layer_at }
 import ./scene { Scene }
 import ./span { Block, Span }
+import ./sparse { Sparse }
 import ./stack
 
 pub type Piece {
   pub readonly scene: Scene,
   pub readonly block: Block,
-  pub readonly pixels: List<Pixel>,
+  pub readonly contents: Sparse,
 }
-  claim @pixels.size == @block.region.length()
-
-  // An empty pixel takes no room, however large the region is.
-  claim every pixel in @pixels { not pixel.is_empty() }
+  claim @contents.is_within(@block.region)
 
   // Each pixel has each layer of the piece's depths exactly once, in order.
-  claim every i, pixel in @pixels {
-    pixel.value()
-      == in_depth_order(@scene, @block.region.start + i, @block.depths.start, @block.depths.end)
+  claim every place in @block.region.start..@block.region.end {
+    @contents.at(place) == in_depth_order(@scene, place, @block.depths.start, @block.depths.end)
   }
+
+fn render_built_in(scene: Scene, depth: Size, region: Span) -> Sparse {
+  claim result.is_within(region)
+  claim every place in region.start..region.end {
+    result.at(place) == fractions_of(scene.sample(depth, place))
+  }
+
+  var pixels = Sparse.new()
+  for place in region.start..region.end { pixels.push(place, Pixel.of(scene.sample(depth, place))) }
+
+  pixels
+}
 
 // Renders a region of one slice.
 pub fn Piece.render(scene: Scene, block: Block) -> Piece {
@@ -28,12 +37,12 @@ pub fn Piece.render(scene: Scene, block: Block) -> Piece {
   claim result.scene == scene and result.block == block
 
   (depth, region) = (block.depths.start, block.region)
-  pixels = match scene.shot {
+  contents = match scene.shot {
     some(shot) => stack.render(shot.slice(depth, scene.layers), scene.width, region)
-    none => List.filled_by(region.length(), i => Pixel.of(scene.sample(depth, region.start + i)))
+    none => render_built_in(scene, depth, region)
   }
 
-  Piece { scene, block, pixels }
+  Piece { scene, block, contents }
 }
 
 // Merges this piece with the one that's directly behind it.
@@ -45,33 +54,23 @@ pub fn Piece.over(self, back: Piece) -> Piece {
   claim result.block.depths == Span { start: @block.depths.start, end: back.block.depths.end }
 
   depths = Span { start: @block.depths.start, end: back.block.depths.end }
-  var pixels = List<Pixel>()
-  for i, pixel in @pixels {
-    invariant pixels.size == i
-    invariant every done, merged in pixels {
-      merged.value() == in_depth_order(@scene, @block.region.start + done, depths.start, depths.end)
-    }
-
-    proof adjoining_ranges_merge(
-      @scene,
-      @block.region.start + i,
-      depths.start,
-      @block.depths.end,
-      depths.end,
-    )
-    pixels.push(pixel.over(back.pixels[i]))
+  region = @block.region
+  contents = @contents.over(back.contents)
+  prove every place in region.start..region.end {
+    contents.at(place) == in_depth_order(@scene, place, depths.start, depths.end)
+  } by {
+    adjoining_ranges_merge(@scene, place, depths.start, @block.depths.end, depths.end)
   }
 
-  Piece { scene: @scene, block: Block { depths, region: @block.region }, pixels }
+  Piece { scene: @scene, block: Block { depths, region }, contents }
 }
 
 pub fn Piece.crop(self, region: Span) -> Piece {
   require @block.region.contains(region)
   claim result.scene == @scene and result.block == Block { depths: @block.depths, region }
 
-  offset = @block.region.start
-  pixels = copy @pixels[region.start - offset..region.end - offset]
-  Piece { scene: @scene, block: Block { depths: @block.depths, region }, pixels }
+  block = Block { depths: @block.depths, region }
+  Piece { scene: @scene, block, contents: @contents.crop(region) }
 }
 
 // Joins on the piece that continues this one's region, at the same depths.
@@ -81,6 +80,6 @@ pub fn Piece.extend(edit self, next: Piece) {
   claim @scene == old @scene and @block.depths == old @block.depths
   claim @block.region == Span { start: old @block.region.start, end: next.block.region.end }
 
-  @pixels.extend(next.pixels)
+  @contents.extend(next.contents)
   @block.region = Span { start: @block.region.start, end: next.block.region.end }
 }

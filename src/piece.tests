@@ -50,6 +50,6 @@ fn whole_layer(scene: Scene, depth: Size) -> Piece {
 test "a spark takes room for its own pixels, and not for the whole frame" {
   scene = sparks(2)
   (front, back) = (whole_layer(scene, 0), whole_layer(scene, 1))
-  expect front.pixels.size == 64
-  expect front.over(back).pixels.size == 128
+  expect front.contents.pixels.size == 64
+  expect front.over(back).contents.pixels.size == 128
 }

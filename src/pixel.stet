@@ -120,6 +120,17 @@ pub proof fn never_brighter_than_white(scene: Scene, pixel: Int, near: Int, far:
 
 type Blend { light: Nat, through: Nat, scale: Nat }
 
+// The numbers of a few layers, which can be multiplied without a Nat.
+data ShortBlend { light: u32, through: u32, scale: u32 }
+
+fn Blend.short_form(self) -> ShortBlend? {
+  ShortBlend {
+    light: try u32.of(try @light.to_u64()),
+    through: try u32.of(try @through.to_u64()),
+    scale: try u32.of(try @scale.to_u64()),
+  }
+}
+
 // Most pixels of most layers are empty, and those have no blend.
 pub type Pixel { blend: Frozen<Blend>? }
 
@@ -136,12 +147,19 @@ pub fn Pixel.empty() -> Pixel { Pixel { blend: none } }
 
 pub fn Pixel.is_empty(self) -> Bool { @blend is none }
 
+// A number that's been worked out has room to spare, which this copy of it hasn't.
+fn tight(limbs: [u64]) -> Nat { Nat { limbs: copy limbs } }
+
+fn nat_of(number: u64) -> Nat {
+  if number == 0 { Nat.zero() } else { tight([number]) }
+}
+
 fn Pixel.blended(light: u64, through: u64, scale: u64) -> Pixel {
   Pixel {
     blend: Frozen.of(Blend {
-      light: Nat.from_u64(light),
-      through: Nat.from_u64(through),
-      scale: Nat.from_u64(scale),
+      light: nat_of(light),
+      through: nat_of(through),
+      scale: nat_of(scale),
     }),
   }
 }
@@ -175,9 +193,18 @@ pub fn Pixel.over(self, behind: Pixel) -> Pixel {
 
   front = @blend else return behind
   back = behind.blend else return self
+  if front.short_form() is some(near) and back.short_form() is some(far) {
+    return Pixel.blended(
+      u64(near.light) * far.scale + u64(near.through) * far.light,
+      u64(near.through) * far.through,
+      u64(near.scale) * far.scale,
+    )
+  }
+
+  light = front.light.mul(back.scale).add(front.through.mul(back.light))
   Pixel {
     blend: Frozen.of(Blend {
-      light: front.light.mul(back.scale).add(front.through.mul(back.light)),
+      light: tight(light.limbs),
       through: front.through.mul(back.through),
       scale: front.scale.mul(back.scale),
     }),

@@ -5,6 +5,7 @@ import ./pixel { Fractions, Pixel, fractions_of_texel, grouping_is_free, in_dept
 import ./scene { Count, Scene }
 import ./shot { Layer, Shot }
 import ./span { Span }
+import ./sparse { Sparse }
 
 // The exact result of taking each layer once, with the first in front.
 pub spec fn composite(layers: [Frozen<Layer>], x: Size, y: Size) -> Fractions {
@@ -72,11 +73,12 @@ fn Window.is_filled_by(self, layer: Layer) -> Bool {
 
 // A slice may have thousands of small layers, few of which reach any one place. So the region is
 // halved, by rows and then by columns, until each layer either fills a part or misses it.
-fn paint(edit pixels: List<Pixel>, layers: [Frozen<Layer>], width: Count, region: Span) {
-  claim pixels.size == old pixels.size + region.length()
-  claim every i in 0..old pixels.size { pixels[i] == (old pixels)[i] }
+fn paint(edit pixels: Sparse, layers: [Frozen<Layer>], width: Count, region: Span) {
+  proved require every place in pixels.places { place < region.start }
+  claim every place in pixels.places { (old pixels).places.has(place) or region.has(place) }
+  claim every at in 0..region.start { pixels.at(at) == (old pixels).at(at) }
   claim every at in region.start..region.end {
-    pixels[old pixels.size + at - region.start].value() == composite(layers, at % width, at / width)
+    pixels.at(at) == composite(layers, at % width, at / width)
   }
 
   if region.length() == 0 { return }
@@ -88,8 +90,11 @@ fn paint(edit pixels: List<Pixel>, layers: [Frozen<Layer>], width: Count, region
     others_add_nothing(layers, window, at % width, at / width)
   }
 
+  if reaching.is_empty() { return }
   if reaching.all(layer => window.is_filled_by(layer)) {
-    for at in region.start..region.end { pixels.push(pixel_at(reaching, at % width, at / width)) }
+    for at in region.start..region.end {
+      pixels.push(at, pixel_at(reaching, at % width, at / width))
+    }
 
     return
   }
@@ -105,14 +110,13 @@ fn paint(edit pixels: List<Pixel>, layers: [Frozen<Layer>], width: Count, region
 }
 
 // Renders a region of a frame that's `width` pixels wide.
-pub fn render(layers: [Frozen<Layer>], width: Count, region: Span) -> List<Pixel> {
-  claim result.size == region.length()
-  claim every i, pixel in result {
-    pixel.value() == composite(layers, (region.start + i) % width, (region.start + i) / width)
+pub fn render(layers: [Frozen<Layer>], width: Count, region: Span) -> Sparse {
+  claim result.is_within(region)
+  claim every at in region.start..region.end {
+    result.at(at) == composite(layers, at % width, at / width)
   }
 
-  var pixels = List<Pixel>()
-  pixels.reserve(region.length())
+  var pixels = Sparse.new()
   paint(edit pixels, layers, width, region)
   pixels
 }

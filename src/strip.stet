@@ -22,11 +22,23 @@ pub fn Strip.finish(piece: Piece) -> Strip {
   require piece.block.depths == piece.scene.depths()
   claim result.scene == piece.scene and result.region == piece.block.region
 
-  Strip {
-    scene: piece.scene,
-    region: piece.block.region,
-    shades: piece.pixels.map(each => each.shade()),
+  (region, contents) = (piece.block.region, piece.contents)
+  var shades = List.filled(region.length(), u8(0))
+  for i, place in contents.places {
+    invariant shades.size == region.length()
+    invariant every k, shade in shades {
+      shade
+        == if i < contents.places.size and region.start + k >= contents.places[i] {
+          0
+        } else {
+          contents.at(region.start + k).shade()
+        }
+    }
+
+    shades[place - region.start] = contents.pixels[i].shade()
   }
+
+  Strip { scene: piece.scene, region, shades }
 }
 
 // The start of a picture, with no pixels yet.

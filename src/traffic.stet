@@ -19,20 +19,17 @@ fn is_merged(piece: Piece) -> Bool {
 
 fn piece_bytes(piece: Piece) -> Int {
   has_lengths = is_merged(piece)
-  var total = 0, is_in_run = false
-  for pixel in piece.pixels {
+  places = piece.contents.places
+  var total = 0
+  for i, pixel in piece.contents.pixels {
+    if i == 0 or places[i] - places[i - 1] > 1 { total += run_bytes }
     digits = pixel.bytes_per_number()
-    if digits > 0 {
-      if not is_in_run { total += run_bytes }
-      total += 2 * digits  // Its light, and what it lets through.
+    total += 2 * digits  // Its light, and what it lets through.
 
-      // In a merged piece it also says how long those are, which gives its scale.
-      if has_lengths {
-        total += if digits < 128 { 1 } else { 2 }
-      }
+    // In a merged piece it also says how long those are, which gives its scale.
+    if has_lengths {
+      total += if digits < 128 { 1 } else { 2 }
     }
-
-    is_in_run = digits > 0
   }
 
   total
