@@ -71,8 +71,65 @@ fn Window.is_filled_by(self, layer: Layer) -> Bool {
     and @rows.end - layer.cutout.height <= layer.top <= @rows.start
 }
 
+// Up to this many pixels, it's quicker to deal the layers out than to go on halving.
+const short_row = 128
+
+// The layers that reach each column.
+fn by_column(layers: [Frozen<Layer>], columns: Span) -> List<List<Frozen<Layer>>> {
+  claim result.size == columns.length()
+  claim every i, stack in result {
+    stack == layers.filter(layer => layer.has_column(columns.start + i))
+  }
+
+  var stacks = List.filled(columns.length(), List<Frozen<Layer>>())
+  for done, layer in layers {
+    invariant stacks.size == columns.length()
+    invariant every i, stack in stacks {
+      stack == layers[..done].filter(each => each.has_column(columns.start + i))
+    }
+
+    spec before = stacks
+    first = max(layer.left, columns.start)
+    for x in first..min(layer.left + layer.cutout.width, columns.end) {
+      invariant stacks.size == columns.length()
+      invariant every i, stack in stacks {
+        stack == if first <= columns.start + i < x { before[i] + [layer] } else { before[i] }
+      }
+
+      stacks[x - columns.start].push(layer)
+    }
+  }
+
+  stacks
+}
+
+fn paint_row(edit pixels: Sparse, layers: [Frozen<Layer>], width: Count, region: Span) {
+  proved require region.start % width + region.length() <= width
+  proved require every layer in layers { layer.has_row(region.start / width) }
+  proved require every place in pixels.places { place < region.start }
+  claim every place in pixels.places { (old pixels).places.has(place) or region.has(place) }
+  claim every at in 0..region.start { pixels.at(at) == (old pixels).at(at) }
+  claim every at in region.start..region.end {
+    pixels.at(at) == composite(layers, at % width, at / width)
+  }
+
+  (left, y) = (region.start % width, region.start / width)
+  for i, stack in by_column(layers, Span { start: left, end: left + region.length() }) {
+    invariant every place in pixels.places { place < region.start + i }
+    invariant every place in pixels.places { (old pixels).places.has(place) or region.has(place) }
+    invariant every at in 0..region.start { pixels.at(at) == (old pixels).at(at) }
+    invariant every at in region.start..region.start + i {
+      pixels.at(at) == composite(layers, at % width, at / width)
+    }
+
+    prove (region.start + i) % width == left + i and (region.start + i) / width == y
+    proof other_columns_add_nothing(layers, left + i, y)
+    pixels.push(region.start + i, pixel_at(stack, left + i, y))
+  }
+}
+
 // A slice may have thousands of small layers, few of which reach any one place. So the region is
-// halved, by rows and then by columns, until each layer either fills a part or misses it.
+// halved, by rows and then by columns, until a part is short, or each layer fills it or misses it.
 fn paint(edit pixels: Sparse, layers: [Frozen<Layer>], width: Count, region: Span) {
   proved require every place in pixels.places { place < region.start }
   claim every place in pixels.places { (old pixels).places.has(place) or region.has(place) }
@@ -96,6 +153,11 @@ fn paint(edit pixels: Sparse, layers: [Frozen<Layer>], width: Count, region: Spa
       pixels.push(at, pixel_at(reaching, at % width, at / width))
     }
 
+    return
+  }
+
+  if window.rows.length() == 1 and region.length() <= short_row {
+    paint_row(edit pixels, reaching, width, region)
     return
   }
 

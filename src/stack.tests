@@ -150,3 +150,27 @@ test "a straight layer's numbers are sent as two bytes each, and not where its m
   // There's a header, and then two runs of two pixels.
   expect central.assemble(frame).traffic.total_bytes() == 16 + 2 * (4 + 2 * (2 + 2))
 }
+
+test "any region of a wide frame has the layers that reach each pixel, wherever it's halved" (
+  cards: Cards,
+  shift: u8,
+  ends: (u16, u16),
+) {
+  width = 2 * short_row + 9
+  layers =
+    shot_of(cards).layers.map(layer => Frozen.of(Layer { ..layer.value, left: layer.left + shift }))
+  (a, b) = (ends.0 % (4 * width), ends.1 % (4 * width))
+  region = each(Span { start: 0, end: 4 * width }, Span { start: min(a, b), end: max(a, b) })
+
+  var expected = Sparse.new()
+  for at in region.start..region.end {
+    var pixel = Pixel.empty()
+    for layer in layers {
+      pixel = pixel.over(Pixel.of_texel(layer.sample(at % width, at / width)))
+    }
+
+    expected.push(at, pixel)
+  }
+
+  expect render(layers, width, region) == expected
+}

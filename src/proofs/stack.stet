@@ -29,6 +29,13 @@ proof fn others_add_nothing(layers: [Frozen<Layer>], window: Window, x: Size, y:
   if layers.size > 0 { others_add_nothing(layers[..layers.size - 1], window, x, y) }
 }
 
+proof fn other_columns_add_nothing(layers: [Frozen<Layer>], x: Size, y: Size) {
+  decreases layers.size
+  claim composite(layers.filter(layer => layer.has_column(x)), x, y) == composite(layers, x, y)
+
+  if layers.size > 0 { other_columns_add_nothing(layers[..layers.size - 1], x, y) }
+}
+
 // The slices up to `far` have each of the layers before the next slice once, in order.
 proof fn slices_follow_on(scene: Scene, shot: Shot, pixel: Size, far: Size) {
   require scene.shot is some(own) and own.value == shot
