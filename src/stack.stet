@@ -82,20 +82,8 @@ fn by_column(layers: [Frozen<Layer>], columns: Span) -> List<List<Frozen<Layer>>
   }
 
   var stacks = List.filled(columns.length(), List<Frozen<Layer>>())
-  for done, layer in layers {
-    invariant stacks.size == columns.length()
-    invariant every i, stack in stacks {
-      stack == layers[..done].filter(each => each.has_column(columns.start + i))
-    }
-
-    spec before = stacks
-    first = max(layer.left, columns.start)
-    for x in first..min(layer.left + layer.cutout.width, columns.end) {
-      invariant stacks.size == columns.length()
-      invariant every i, stack in stacks {
-        stack == if first <= columns.start + i < x { before[i] + [layer] } else { before[i] }
-      }
-
+  for layer in layers {
+    for x in max(layer.left, columns.start)..min(layer.left + layer.cutout.width, columns.end) {
       stacks[x - columns.start].push(layer)
     }
   }
@@ -117,7 +105,6 @@ fn paint_row(edit pixels: Sparse, layers: [Frozen<Layer>], width: Count, region:
   for i, stack in by_column(layers, Span { start: left, end: left + region.length() }) {
     invariant every place in pixels.places { place < region.start + i }
     invariant every place in pixels.places { (old pixels).places.has(place) or region.has(place) }
-    invariant every at in 0..region.start { pixels.at(at) == (old pixels).at(at) }
     invariant every at in region.start..region.start + i {
       pixels.at(at) == composite(layers, at % width, at / width)
     }

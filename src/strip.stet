@@ -25,7 +25,6 @@ pub fn Strip.finish(piece: Piece) -> Strip {
   (region, contents) = (piece.block.region, piece.contents)
   var shades = List.filled(region.length(), u8(0))
   for i, place in contents.places {
-    invariant shades.size == region.length()
     invariant every k, shade in shades {
       shade
         == if i < contents.places.size and region.start + k >= contents.places[i] {

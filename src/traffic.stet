@@ -38,10 +38,7 @@ fn piece_bytes(piece: Piece) -> Int {
 // A strip leaves out its black pixels in the same way, unless that would make it longer.
 fn strip_bytes(shades: [u8]) -> Int {
   var total = 0, is_in_run = false
-  for i, shade in shades {
-    invariant shades[..i].count(gray => gray > 0) <= total
-    invariant total <= (1 + run_bytes) * shades[..i].count(gray => gray > 0)
-
+  for shade in shades {
     if shade > 0 {
       if not is_in_run { total += run_bytes }
       total += 1
