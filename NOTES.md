@@ -61,9 +61,9 @@ SPEC.md is a short brief. These are the answers that the program gives where it'
   which keeps the arithmetic from overflowing. Memory runs out well before all three are that large.
 - Traffic counts each message that's sent, even if it's lost. The busiest machine is the one that's
   sent the most bytes. Central assembly is always measured without faults or requests.
-- A run of pixels that aren't empty is charged 4 bytes for its offset and length, even in a picture of
-  more than 65,535 pixels, where a real format would need a few more. The length of a number is
-  likewise at most 2 bytes, however deep the shot is.
+- A run of pixels, in a partial result or a strip, is charged 4 bytes for its offset and length, even
+  in a picture of more than 65,535 pixels, where a real format would need a few more. The length of a
+  number is likewise at most 2 bytes, however deep the shot is.
 - A slice of several layers is charged as a merged piece, in both columns of the traffic.
 - A straight layer is sent as exact numbers, like any other, in both columns. Its numbers take two
   bytes each where an ordinary layer's take one, even for a pixel whose light is a whole gray.

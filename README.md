@@ -27,8 +27,10 @@ An output that is the shot's own file, by any path or link, is refused with exit
 
 The built-in scene takes up to about 100 bytes of memory per node per pixel, and more under heavy
 faults. At the default size, 1,000 nodes take under a second, and 16,384 take about 3 seconds and
-1 GB. Heavy faults on a large farm are slow, and the report lists every repair. With 1,000 nodes, 50%
+240 MB. Heavy faults on a large farm are slow, and the report lists every repair. With 1,000 nodes, 50%
 loss takes a second, but 80% takes between two and three minutes and prints 420 MB.
+A very high `--patience` costs real time after a crash, and so can a long row of crashed nodes when
+there are more nodes than pixels.
 
 ## Shots
 
@@ -41,13 +43,17 @@ loss takes a second, but 80% takes between two and three minutes and prints 420 
 A shot has one line `frame WIDTH HEIGHT`, so it can't be given with `--width` or `--height`. Then come
 1 to 65,535 layers, in any order, each a line `layer DISTANCE FILL MATTE [X Y]` or
 `straight DISTANCE FILL MATTE [X Y]`. Spaces or tabs separate words, CRLF is allowed, and blank lines
-and those that start with `#` are skipped. So is one UTF-8 byte order mark at the very start.
+and those that start with `#` are skipped. So is one UTF-8 byte order mark at the very start. A lone
+carriage return doesn't end a line.
 
 - DISTANCE is digits with an optional fraction, and is compared exactly. The smallest is nearest, and
   no two may be equal.
 - FILL and MATTE are PGM images (P2 or P5, maximum 255) of equal size, relative to the shot's folder.
-  The matte is the opacity.
+  A linked shot's images are sought beside the link. The matte is the opacity. A plain image needn't
+  end in whitespace, so one that's cut inside its last gray isn't noticed.
 - X Y places the image's top left corner, and may be negative. What's outside the frame is cut off.
+
+A stranger's shot can name a device or a pipe as an image, and its names are printed as they are.
 
 The two kinds of line differ only in what the fill means. A shot may mix them, even for the same images.
 
@@ -65,17 +71,22 @@ There's a node for each layer, unless `--nodes` says otherwise. With L layers an
 the layers from i×L/N up to but excluding (i+1)×L/N, both rounded down. The report lists them under
 `Slices`, as in [test/yard_saved.out](test/yard_saved.out), and a depth there is still a node's slice.
 
-Exact numbers are costly where many layers overlap:
+Empty pixels take no room in a partial result, and tall layers cost about what wide ones do. Exact
+numbers are costly where many layers overlap:
 
 | Shot | Nodes | Time | Memory |
 |-|-|-|-|
-| 8 translucent layers that each fill 1920x1080 | 8 | 11 s | 5.7 GB |
-| 65,535 images of 8x8, scattered over 1920x1080 | 8 | 15 s | 1.3 GB |
-| 65,535 translucent layers that each fill 4x4 | 65,535 | 16 s | 760 MB |
-| The same | 8 | 0.5 s | 23 MB |
+| 1,000 images of 8x8, scattered over 1920x1080 | 1,000 | 0.3 s | 50 MB |
+| 65,535 of those | 8 | 4 s | 1.1 GB |
+| The same | 65,535 | 33 s | 3.4 GB |
+| 65,535 streaks of 1x200, scattered over 1920x1080 | 8 | 11 s | 3.1 GB |
+| The same | 65,535 | 73 s | 8.4 GB |
+| 8 translucent layers that each fill 1920x1080 | 8 | 9 s | 4.5 GB |
+| 65,535 translucent layers that each fill 4x4 | 65,535 | 4 s | 700 MB |
+| The same | 8 | 0.9 s | 23 MB |
 
-A straight layer's numbers are twice as long, in the traffic too. With straight layers, the first two
-shots cost about the same, and the last two take about twice the time.
+A straight layer's numbers are twice as long, in the traffic too. That costs little where a few layers
+overlap, but the last two shots take up to twice the time.
 
 ## How it works
 
@@ -89,10 +100,10 @@ shots cost about the same, and the last two take about twice the time.
   that survive, and renders a lost layer again only where there's none.
 - **Traffic** (src/traffic.stet). Empty pixels aren't sent. Nor are a finished strip's black ones: it's
   charged a byte for each other pixel and 4 for each run of them, which may go on from row to row, or
-  a byte for every pixel if that's less. But exact numbers grow with each layer.
-  So the swap sends more bytes in all than central assembly does, and its gain is at the busiest
-  machine: about half the bytes with 6 nodes, and a quarter with 64. From a few hundred nodes on, most
-  layers are nearly empty and the gain shrinks. At the default size there's none with 2,000.
+  a byte for every pixel if that's less. But exact numbers grow with each layer. So the swap sends more
+  bytes in all than central assembly does, and its gain is at the busiest machine: about half the bytes
+  with 6 nodes, and a quarter with 64. From a few hundred nodes on, most layers are nearly empty and
+  the gain shrinks. At the default size there's none with 2,000.
 
 ## What's proved
 
@@ -102,6 +113,7 @@ None of this says that a run ends, or that it never panics or runs out of memory
 - Whatever is lost and whoever crashes, a finished picture is whole. Each pixel has each slice exactly
   once, in depth order, and is a single machine's exact result, rounded once.
 - Every partial result is exact for its own depths.
+- No partial result keeps an empty pixel. What a run costs in time and memory is only measured.
 - Only adjoining depth ranges are merged, with the nearer one in front.
 - Nothing shows from behind a slice where it's solid, and no pixel is brighter than white.
 - A run only ends without a picture if every node was due to crash, and their last messages have had
@@ -179,6 +191,8 @@ just once, and that the report shows what it recorded.
   front, and have the built-in scene's schedule, ticks and recovery. Examples cover which node has which
   layers, and what's refused.
 - An output file is the old one or the whole picture, after a kill, a power cut or a failing disk.
+- A run leaves its shot as it was, through symbolic links, hard links and open descriptors.
+- Tall layers take about as long as wide ones, and thousands of sparks can each have a node.
 - The drawing, the options and the exit codes, and that the same options give the same run.
 
 ## What's checked at run time
