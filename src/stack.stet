@@ -71,8 +71,10 @@ fn Window.is_filled_by(self, layer: Layer) -> Bool {
     and @rows.end - layer.cutout.height <= layer.top <= @rows.start
 }
 
-// Up to this many pixels, it's quicker to deal the layers out than to go on halving.
+// Up to this many pixels, it's quicker to deal the layers out than to go on halving. But that takes
+// room for each layer in each column, so a deep stack is halved further.
 const short_row = 128
+const few_layers = 256
 
 // The layers that reach each column.
 fn by_column(layers: [Frozen<Layer>], columns: Span) -> List<List<Frozen<Layer>>> {
@@ -116,7 +118,7 @@ fn paint_row(edit pixels: Sparse, layers: [Frozen<Layer>], width: Count, region:
 }
 
 // A slice may have thousands of small layers, few of which reach any one place. So the region is
-// halved, by rows and then by columns, until a part is short, or each layer fills it or misses it.
+// halved, by rows and then by columns, until a part is small, or each layer fills it or misses it.
 fn paint(edit pixels: Sparse, layers: [Frozen<Layer>], width: Count, region: Span) {
   proved require every place in pixels.places { place < region.start }
   claim every place in pixels.places { (old pixels).places.has(place) or region.has(place) }
@@ -143,7 +145,7 @@ fn paint(edit pixels: Sparse, layers: [Frozen<Layer>], width: Count, region: Spa
     return
   }
 
-  if window.rows.length() == 1 and region.length() <= short_row {
+  if window.rows.length() == 1 and region.length() <= short_row and reaching.size <= few_layers {
     paint_row(edit pixels, reaching, width, region)
     return
   }
