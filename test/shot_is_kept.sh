@@ -50,3 +50,12 @@ for output in loop take/a.shot/ take/a.shot/x gone/../take/a.shot; do
   ends_with 3 --shot take/a.shot --output "$output" > report
   grep -q '^Finished at tick ' report
 done
+
+# The output becomes a link to the shot while the run is reading an image from a pipe.
+mkfifo slow.pgm
+printf 'frame 1 1\nlayer 1 slow.pgm a.pgm\n' > late.shot
+cp late.shot late_original
+timeout 60 sh -c '{ ln -s late.shot late.pgm; cat a.pgm; } > slow.pgm' &
+ends_with 3 --shot late.shot --output late.pgm > report
+wait
+cmp late.shot late_original
