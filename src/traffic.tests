@@ -1,3 +1,5 @@
+import server/scenarios { CommandResult, run_command, write_file }
+import ./command { with_tool }
 import ./scene { Scene }
 import ./span { Span }
 import ./strip { Strip }
@@ -61,4 +63,29 @@ test "a second copy counts as a repeat, and the busiest receiver is found" {
   traffic.count(Envelope { from: :node(0), to: :display, message: :alive })
   expect Purpose.all.map(purpose => traffic.bytes_for(purpose)) == [80, 0, 40, 16]
   expect (traffic.messages, traffic.total_bytes(), traffic.busiest_bytes()) == (4, 136, 80)
+}
+
+const sparks_report: [u8] = embed "../test/sparks.out"
+const dots_report: [u8] = embed "../test/dots.out"
+
+test "a strip's black pixels aren't charged for" with scenarios {
+  with_tool(() => {
+    write_file("spark.pgm", "P2\n2 2\n255\n200 100\n50 0\n")
+    write_file("spark_matte.pgm", "P2\n2 2\n255\n255 128\n64 255\n")
+    write_file(
+      "sparks.shot",
+      "frame 20 4\nlayer 1 spark.pgm spark_matte.pgm 3 0\nlayer 2 spark.pgm spark_matte.pgm 12 0\n",
+    )
+    expect run_command("--shot sparks.shot") == CommandResult { stdout: sparks_report.utf8_lossy() }
+  })
+}
+
+test "a strip is charged a byte for every pixel where that comes to less" with scenarios {
+  with_tool(() => {
+    write_file("dots.pgm", "P2\n12 1\n255\n90 0 90 0 90 0 90 0 90 0 90 0\n")
+    write_file("bar.pgm", "P2\n4 1\n255\n60 60 60 60\n")
+    write_file("dots.shot", "frame 12 2\nlayer 1 dots.pgm dots.pgm\nlayer 2 bar.pgm bar.pgm 8 1\n")
+    expect run_command("--shot dots.shot --output dots.pgm")
+      == CommandResult { stdout: dots_report.utf8_lossy() }
+  })
 }

@@ -1,0 +1,4 @@
+P2
+3 1
+255
+255 255 153

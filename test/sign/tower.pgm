@@ -1,0 +1,6 @@
+P2
+1 3
+255
+250
+230
+210

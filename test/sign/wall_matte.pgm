@@ -1,0 +1,5 @@
+P2
+5 2
+255
+255 255 255 255 255
+255 255 255 255 255
