@@ -70,10 +70,31 @@ test "the report says when a live node was given up on" with scenarios {
   })
 }
 
+const false_alarms_report: [u8] = embed "../test/false_alarms.out"
+
+test "the whole report of a run in which live nodes are given up on" with scenarios {
+  with_tool(() => {
+    expect run_command("--nodes 3 --width 16 --height 4 --loss 20 --patience 1 --seed 8")
+      == CommandResult { stdout: false_alarms_report.utf8_lossy() }
+  })
+}
+
 test "if every node crashes, it says so and draws nothing" with scenarios {
   with_tool(() => {
     result = run_command("--nodes 2 --crash 0@1 --crash 1@2")
     expect result.exit_code == 1 and not result.stdout.contains("|")
     expect result.stderr == "layers: every node crashed, so there's no picture\n"
+  })
+}
+
+const all_crashed_report: [u8] = embed "../test/all_crashed.out"
+
+test "the rest of the report is still printed if every node crashes" with scenarios {
+  with_tool(() => {
+    expect run_command("--nodes 2 --width 8 --height 2 --crash 0@1 --crash 1@2") == CommandResult {
+      exit_code: 1,
+      stdout: all_crashed_report.utf8_lossy(),
+      stderr: "layers: every node crashed, so there's no picture\n",
+    }
   })
 }

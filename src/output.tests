@@ -58,6 +58,18 @@ test "if the output file can't be written, it stays as it was and the report is 
   })
 }
 
+const unsaved_report: [u8] = embed "../test/unsaved.out"
+
+test "the whole report of a shot whose picture can't be written" with scenarios {
+  with_tool(() => {
+    write_images()
+    write_file("one.shot", "frame 8 1\nlayer 1 a.pgm m.pgm 3 0\n")
+    result = run_command("--shot one.shot --output nowhere/out.pgm")
+    expect result.exit_code == 3 and result.stderr.contains("nowhere/out.pgm")
+    expect result.stdout == unsaved_report.utf8_lossy()
+  })
+}
+
 test "whatever fails, the output file is the old one or the whole picture" with scenarios {
   with_tool(() => {
     write_file("out.pgm", "older")

@@ -110,6 +110,44 @@ test "straight layers go among ordinary ones, despite losses and a crash" with s
   })
 }
 
+const crowded_row_picture: [u8] = embed "../test/crowded_row.out"
+
+test "one slice may have a deep stack and scattered layers in the same long row" with scenarios {
+  var shot = "frame 130 1\n"
+  for i in 0..300 {
+    x = if i < 280 { i % 5 } else { 14 + 6 * (i - 280) }
+    shot.add(if i % 4 == 3 { "straight {i} p q {x} 0\n" } else { "layer {i} f m {x} 0\n" })
+  }
+
+  with_tool(() => {
+    write_file("f", "P2 3 1 255 9 0 4\n")
+    write_file("m", "P2 3 1 255 20 7 4\n")
+    write_file("p", "P2 2 1 255 250 90\n")
+    write_file("q", "P2 2 1 255 30 3\n")
+    write_file("wide.shot", shot)
+    expect run_command("--shot wide.shot --nodes 1 --output -")
+      == CommandResult { stdout: crowded_row_picture.utf8_lossy() }
+  })
+}
+
+test "a lone carriage return doesn't end a comment, and no file need end its last line"
+    with scenarios {
+  lines = [
+    "frame 3 1",
+    "  # front\rlayer 0 ../art/m.pgm ../art/m.pgm",
+    "layer 1 ../art/m.pgm ../art/m.pgm -{"9".repeat(30)} 0",
+    "layer 2 ../art/a.pgm ../art/m.pgm",
+    "layer 3 ../art/a.pgm ../art/m.pgm 1 0",
+  ]
+  with_tool(() => {
+    write_file("art/a.pgm", "P2 2 1 255 10 20")
+    write_file("art/m.pgm", "P2 2 1 255 30 20")
+    write_file("shots/a.shot", lines.join("\n"))
+    expect run_command("--shot shots/a.shot --output -")
+      == CommandResult { stdout: "P2\n3 1\n255\n10 29 20\n" }
+  })
+}
+
 test "a shot that was saved on Windows may begin with a byte order mark" with scenarios {
   with_tool(() => {
     write_images()
@@ -129,6 +167,7 @@ test "a shot that was saved on Windows may begin with a byte order mark" with sc
 fn write_faulty_shots() {
   write_images()
   write_file("glow.pgm", "P2 2 1 255 10 21\n")
+  write_file("deep.pgm", "P2\n2 1\n65535\n10 20\n")
   for (name, text) in [
     (
       "tie",
@@ -139,6 +178,10 @@ fn write_faulty_shots() {
     (
       "painted",
       "frame 6 1\nstraight 1 paint.pgm paint_matte.pgm\nlayer 2 paint.pgm paint_matte.pgm\n",
+    ),
+    (
+      "two_faults",
+      "frame 2 1\nlayer 1 a.pgm a.pgm\nlayer 3 a.pgm deep.pgm\nlayer 2 gone.pgm a.pgm\n",
     ),
     ("sizes", "frame 6 1\nstraight 1 paint.pgm m.pgm\n"),
   ] {
@@ -153,7 +196,10 @@ test "a shot that's at fault is refused, and so are options that don't fit it" w
     ("bright.shot --output -", "line 3: glow.pgm is brighter than its matte m.pgm at x 1, y 0"),
     ("painted.shot", "line 3: paint.pgm is brighter than its matte"),
     ("sizes.shot", "line 2: paint.pgm is 6x1, but m.pgm is 2x1"),
+    ("two_faults.shot --output -", "line 3: deep.pgm needs a maximum of 255"),
     ("gone.shot --output out.pgm", "gone.shot: no such file or folder"),
+    ("pair.shot --height 1", "--height"),
+    ("pair.shot --crash 2@0", "--crash"),
     ("yard/yard.shot --width 76", "--width"),
     ("yard/yard.shot --height 3", "--height"),
     ("yard/yard.shot --crash 3@0", "--crash"),
@@ -162,6 +208,7 @@ test "a shot that's at fault is refused, and so are options that don't fit it" w
   with_tool(() => {
     write_yard()
     write_faulty_shots()
+    write_file("pair.shot", "frame 2 1\nlayer 1 a.pgm a.pgm\nlayer 2 a.pgm a.pgm\n")
     result = run_command("--shot {arguments}")
     expect result.exit_code == 2 and result.stdout == "" and result.stderr.contains(complaint)
     expect read_file("out.pgm") is none
