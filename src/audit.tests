@@ -48,7 +48,7 @@ fn Ledger.has(self, holder: NodeId, block: Block) -> Bool {
   }
 }
 
-// Whether a node has what it takes to make a block: nothing for one layer, or else two adjoining
+// Whether a node has what it takes to make a block: nothing for one slice, or else two adjoining
 // ranges of depths.
 fn Ledger.has_inputs(self, holder: NodeId, block: Block) -> Bool {
   (start, end) = (block.depths.start, block.depths.end)
@@ -89,7 +89,7 @@ fn Ledger.enter_strip_request(edit self, asked: NodeId, strip: Block) {
   var owner = schedule.shares(@frame, strip)[0].owner
   while owner != asked {
     @take_away(:display, Share { owner, block: strip })
-    owner = (owner + 1) % @frame.layers
+    owner = (owner + 1) % @frame.slices
   }
 }
 
@@ -206,10 +206,10 @@ test "a node that was taken for crashed is only excused the work that was taken 
   region = Span { start: 0, end: 2 }
   own = Share { owner: 1, block: Block { depths: Span { start: 1, end: 2 }, region } }
   other = Share { owner: 2, block: Block { depths: Span { start: 2, end: 3 }, region } }
-  var ledger = Ledger { frame: Scene { width: 8, height: 1, layers: 4 } }
+  var ledger = Ledger { frame: Scene { width: 8, height: 1, slices: 4 } }
   ledger.enter_actions(:node(0), [:gave_up_on(1), :gave_up_on(2), :rebuilt(own), :rebuilt(other)])
 
-  // Node 3 has the rest of node 1's layer, though it never gave up on node 1.
+  // Node 3 has the rest of node 1's slice, though it never gave up on node 1.
   rest = Block { ..own.block, region: Span { start: 2, end: 8 } }
   ledger.enter_actions(:node(3), [:rebuilt(Share { owner: 1, block: rest })])
 

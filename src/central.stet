@@ -1,4 +1,4 @@
-// Central assembly, which the swap is compared with: every node sends its whole layer to one
+// Central assembly, which the swap is compared with: every node sends its whole slice to one
 // machine, which merges them in order. Nothing is lost, and nothing crashes.
 import ./message { Envelope }
 import ./piece { Piece }
@@ -9,26 +9,26 @@ import ./traffic { Traffic }
 
 pub data Assembly { picture: Strip, traffic: Traffic }
 
-fn send_layer(frame: Scene, depth: Size, edit traffic: Traffic) -> Piece {
+fn send_slice(frame: Scene, depth: Size, edit traffic: Traffic) -> Piece {
   depths = Span { start: depth, end: depth + 1 }
-  layer = Piece.render(frame, Block { depths, region: frame.pixels() })
-  traffic.count(Envelope { from: :node(depth), to: :display, message: :piece(layer) })
-  layer
+  slice = Piece.render(frame, Block { depths, region: frame.pixels() })
+  traffic.count(Envelope { from: :node(depth), to: :display, message: :piece(slice) })
+  slice
 }
 
-// It merges by halves, so that each small layer doesn't cost a pass over all those before it.
-fn merge_layers(frame: Scene, depths: Span, edit traffic: Traffic) -> Piece {
+// It merges by halves, so that each small slice doesn't cost a pass over all those before it.
+fn merge_slices(frame: Scene, depths: Span, edit traffic: Traffic) -> Piece {
   require depths.length() > 0
   claim result.scene == frame and result.block == Block { depths, region: frame.pixels() }
 
-  if depths.length() == 1 { return send_layer(frame, depths.start, edit traffic) }
+  if depths.length() == 1 { return send_slice(frame, depths.start, edit traffic) }
   middle = depths.start + depths.length() / 2
-  front = merge_layers(frame, Span { ..depths, end: middle }, edit traffic)
-  front.over(merge_layers(frame, Span { ..depths, start: middle }, edit traffic))
+  front = merge_slices(frame, Span { ..depths, end: middle }, edit traffic)
+  front.over(merge_slices(frame, Span { ..depths, start: middle }, edit traffic))
 }
 
 pub fn assemble(frame: Scene) -> Assembly {
   var traffic = Traffic.new()
-  merged = merge_layers(frame, frame.depths(), edit traffic)
+  merged = merge_slices(frame, frame.depths(), edit traffic)
   Assembly { picture: Strip.finish(merged), traffic }
 }

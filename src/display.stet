@@ -37,8 +37,8 @@ pub fn Display.step(edit self, now: Tick, take inbox: List<Envelope>) -> Turn {
 }
 
 fn Display.supplier(self, owner: NodeId) -> NodeId? {
-  for offset in 0..@frame.layers {
-    node = (owner + offset) % @frame.layers
+  for offset in 0..@frame.slices {
+    node = (owner + offset) % @frame.slices
     if not @requests.is_missing(node) { return node }
   }
 

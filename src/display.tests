@@ -1,7 +1,7 @@
 import ./message { retry_after }
 
 // One pixel, which is node 3's strip.
-const frame = Scene { width: 1, height: 1, layers: 4 }
+const frame = Scene { width: 1, height: 1, slices: 4 }
 
 test "a silent node's strip is asked of each node after it in turn, and then of itself again" {
   var display = Display.new(frame, patience: 1), asked = List<Text>()

@@ -47,7 +47,7 @@ fn load_scene(options: Options) -> Scene {
   Scene {
     width: options.width else 76,
     height: options.height else 24,
-    layers: options.nodes else 6,
+    slices: options.nodes else 6,
   }
 }
 
@@ -108,7 +108,7 @@ fn main() -> u8 {
     return io.report(2, "layers: {unquoted_line(fault.message)}")
   }
 
-  if options.crashes.any(crash => crash.node >= frame.layers) {
+  if options.crashes.any(crash => crash.node >= frame.slices) {
     return cli.report(
       cli.invalid("layers", "--crash names a node that doesn't exist (the first is 0)")
     )

@@ -6,7 +6,7 @@
 //
 // If an owner goes missing, the node that needed its piece stands in for it, for just those pixels.
 // It turns to the nodes that supplied the missing one, and does the same for any of them that are
-// missing too. So it takes the largest partial results that survive, and renders a layer again only
+// missing too. So it takes the largest partial results that survive, and renders a slice again only
 // where there's none. The nodes never have to agree on who is missing.
 import ./message { Address, Envelope, Tick, round_trip }
 import ./piece { Piece }

@@ -1,9 +1,9 @@
 import ./span { Span }
 import ./turn { Action }
 
-const frame = Scene { width: 8, height: 4, layers: 2 }
+const frame = Scene { width: 8, height: 4, slices: 2 }
 
-// The half of node 0's layer that node 1 merges.
+// The half of node 0's slice that node 1 merges.
 const partners_half = Block {
   depths: Span { start: 0, end: 1 },
   region: Span { start: 16, end: 32 },
@@ -29,7 +29,7 @@ test "a node that can't answer yet says that it's alive" {
   expect turn.outbox.has(Envelope { from: :node(0), to: :display, message: :alive })
 }
 
-test "a node whose partner is silent renders only the half of its layer that it needs" {
+test "a node whose partner is silent renders only the half of its slice that it needs" {
   var node = Node.new(frame, 0, patience: 2), actions = List<Action>()
   for now in 0..50 {
     actions.append(node.step(now, []).events.map(event => event.action))

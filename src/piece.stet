@@ -1,6 +1,6 @@
 // Partial results. A piece can only be made by rendering, cropping, joining or merging, and each of
 // those keeps it right. So no order of messages and crashes can produce a wrong one.
-import ./pixel { Pixel, adjoining_ranges_merge, fractions_of, in_depth_order, layer_at }
+import ./pixel { Pixel, adjoining_ranges_merge, fractions_of, in_depth_order, slice_at }
 import ./scene { Scene }
 import ./span { Block, Span }
 import ./sparse { Sparse }
@@ -13,7 +13,7 @@ pub type Piece {
 }
   claim @contents.is_within(@block.region)
 
-  // Each pixel has each layer of the piece's depths exactly once, in order.
+  // Each pixel has each slice of the piece's depths exactly once, in order.
   claim every place in @block.region.start..@block.region.end {
     @contents.at(place) == in_depth_order(@scene, place, @block.depths.start, @block.depths.end)
   }
@@ -38,7 +38,7 @@ pub fn Piece.render(scene: Scene, block: Block) -> Piece {
 
   (depth, region) = (block.depths.start, block.region)
   contents = match scene.shot {
-    some(shot) => stack.render(shot.slice(depth, scene.layers), scene.width, region)
+    some(shot) => stack.render(shot.slice(depth, scene.slices), scene.width, region)
     none => render_built_in(scene, depth, region)
   }
 

@@ -3,26 +3,26 @@ import ./scene { Count, Sample }
 import ./shot { Cutout, Layer, Shot }
 import ./texel { Texel }
 
-const frame = Scene { width: 12, height: 6, layers: 3 }
+const frame = Scene { width: 12, height: 6, slices: 3 }
 
-fn layer(depth: Size, region: Span = frame.pixels()) -> Piece {
+fn slice(depth: Size, region: Span = frame.pixels()) -> Piece {
   Piece.render(frame, Block { depths: Span { start: depth, end: depth + 1 }, region })
 }
 
-test "three layers merge to the same piece from either end" {
-  merged = layer(0).over(layer(1)).over(layer(2))
-  expect merged == layer(0).over(layer(1).over(layer(2)))
+test "three slices merge to the same piece from either end" {
+  merged = slice(0).over(slice(1)).over(slice(2))
+  expect merged == slice(0).over(slice(1).over(slice(2)))
   expect merged.block == Block { depths: frame.depths(), region: frame.pixels() }
 }
 
 test "a piece can be cut anywhere and joined again" {
   cut = each(0..=72)
   left = Span { start: 0, end: cut }
-  var piece = layer(1).crop(left)
-  expect piece == layer(1, left)
+  var piece = slice(1).crop(left)
+  expect piece == slice(1, left)
 
-  piece.extend(layer(1).crop(Span { start: cut, end: 72 }))
-  expect piece == layer(1)
+  piece.extend(slice(1).crop(Span { start: cut, end: 72 }))
+  expect piece == slice(1)
 }
 
 // Sparks of 8x8 in an HD frame, each with a node of its own.
@@ -40,7 +40,7 @@ fn sparks(count: Count) -> Scene {
   Scene.of_shot(Shot.new(1920, 1080, layers), count)
 }
 
-fn whole_layer(scene: Scene, depth: Size) -> Piece {
+fn whole_slice(scene: Scene, depth: Size) -> Piece {
   Piece.render(scene, Block {
     depths: Span { start: depth, end: depth + 1 },
     region: scene.pixels(),
@@ -49,7 +49,7 @@ fn whole_layer(scene: Scene, depth: Size) -> Piece {
 
 test "a spark takes room for its own pixels, and not for the whole frame" {
   scene = sparks(2)
-  (front, back) = (whole_layer(scene, 0), whole_layer(scene, 1))
+  (front, back) = (whole_slice(scene, 0), whole_slice(scene, 1))
   expect front.contents.pixels.size == 64
   expect front.over(back).contents.pixels.size == 128
 }

@@ -49,27 +49,27 @@ pub spec fn fractions_of_texel(texel: Texel) -> Fractions {
   }
 }
 
-pub spec fn layer_at(scene: Scene, pixel: Int, depth: Int) -> Fractions {
+pub spec fn slice_at(scene: Scene, pixel: Int, depth: Int) -> Fractions {
   opaque
 
   claim result.light >= 0 and result.through >= 0 and result.scale > 0
   claim result.light + result.through <= result.scale
 
-  if not (scene.pixels().start <= pixel < scene.pixels().end and 0 <= depth < scene.layers) {
+  if not (scene.pixels().start <= pixel < scene.pixels().end and 0 <= depth < scene.slices) {
     return nothing()
   }
 
   shot = scene.shot else return fractions_of(scene.sample(depth, pixel))
-  composite(shot.slice(depth, scene.layers), pixel % scene.width, pixel / scene.width)
+  composite(shot.slice(depth, scene.slices), pixel % scene.width, pixel / scene.width)
 }
 
-// What a single machine gets for a pixel: it takes each layer from `near` up to `far` once, in
+// What a single machine gets for a pixel: it takes each slice from `near` up to `far` once, in
 // order.
 pub spec fn in_depth_order(scene: Scene, pixel: Int, near: Int, far: Int) -> Fractions {
   decreases far - near
 
   if far <= near { return nothing() }
-  in_depth_order(scene, pixel, near, far - 1).over(layer_at(scene, pixel, far - 1))
+  in_depth_order(scene, pixel, near, far - 1).over(slice_at(scene, pixel, far - 1))
 }
 
 pub proof fn grouping_is_free(a: Fractions, b: Fractions, c: Fractions) {
@@ -86,19 +86,19 @@ pub proof fn adjoining_ranges_merge(scene: Scene, pixel: Int, near: Int, middle:
   if middle < far {
     adjoining_ranges_merge(scene, pixel, near, middle, far - 1)
 
-    // The last layer can join the farther range first, or the two ranges together.
+    // The last slice can join the farther range first, or the two ranges together.
     grouping_is_free(
       in_depth_order(scene, pixel, near, middle),
       in_depth_order(scene, pixel, middle, far - 1),
-      layer_at(scene, pixel, far - 1),
+      slice_at(scene, pixel, far - 1),
     )
   }
 }
 
-// Smoke that's behind a solid object never shows: the pixel is as bright as if the layers stopped
+// Smoke that's behind a solid object never shows: the pixel is as bright as if the slices stopped
 // at the object.
 pub proof fn solid_hides_the_rest(scene: Scene, pixel: Int, solid: Int, far: Int) {
-  require 0 <= solid < far, layer_at(scene, pixel, solid).through == 0
+  require 0 <= solid < far, slice_at(scene, pixel, solid).through == 0
 
   spec whole = in_depth_order(scene, pixel, 0, far)
   spec visible = in_depth_order(scene, pixel, 0, solid + 1)
@@ -107,7 +107,7 @@ pub proof fn solid_hides_the_rest(scene: Scene, pixel: Int, solid: Int, far: Int
   adjoining_ranges_merge(scene, pixel, 0, solid + 1, far)
 }
 
-// However many layers there are, they never add up to more than white.
+// However many slices there are, they never add up to more than white.
 pub proof fn never_brighter_than_white(scene: Scene, pixel: Int, near: Int, far: Int) {
   decreases far - near
 

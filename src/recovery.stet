@@ -29,10 +29,10 @@ spec fn View.has_lost_owner(self, group: Span, pixel: Int) -> Bool {
 }
 
 // A node may make a pixel of a group's result if it owns it. Otherwise it must have given up on the
-// owner, and on the owner of each larger result that has those layers, up to one of its own or to
+// owner, and on the owner of each larger result that has those slices, up to one of its own or to
 // the finished picture. So it never goes past a result that a node it believes in would hold.
 pub spec fn View.may_make_pixel(self, group: Span, pixel: Int) -> Bool {
-  decreases max(@frame.layers - group.length(), 0)
+  decreases max(@frame.slices - group.length(), 0)
 
   if not is_group_of(@frame.depths(), group) { return false }
   if owns_pixel(@frame, group, @node, pixel) { return true }
@@ -59,7 +59,7 @@ pub spec fn View.may_seek(self, share: Share) -> Bool {
 pub proof fn work_is_not_doubled(a: View, b: View, group: Span, pixel: Size) {
   require a.frame == b.frame and a.node != b.node and pixel < a.frame.width * a.frame.height
   require a.may_make_pixel(group, pixel) and b.may_make_pixel(group, pixel)
-  decreases max(a.frame.layers - group.length(), 0)
+  decreases max(a.frame.slices - group.length(), 0)
 
   spec whole = a.frame.depths()
   claim a.missing.has(b.node)
@@ -109,7 +109,7 @@ pub spec fn View.extends(self, earlier: View) -> Bool {
 
 proof fn pixel_stays_allowed(earlier: View, later: View, group: Span, pixel: Int) {
   require later.extends(earlier), earlier.may_make_pixel(group, pixel)
-  decreases max(earlier.frame.layers - group.length(), 0)
+  decreases max(earlier.frame.slices - group.length(), 0)
   claim later.may_make_pixel(group, pixel)
 
   if group != earlier.frame.depths() and not owns_pixel(earlier.frame, group, earlier.node, pixel) {

@@ -17,7 +17,7 @@ pub fn full_text(
   with_drawing: Bool = true,
 ) -> Text {
   var sections: List<Text> = [picture_section(outcome, with_drawing)]
-  if frame.shot is some(shot) { sections.push(slices_section(shot, frame.layers)) }
+  if frame.shot is some(shot) { sections.push(slices_section(shot, frame.slices)) }
   sections.push(schedule_section(frame, outcome.events))
   if recovery_section(outcome.events) is some(section) { sections.push(section) }
   sections.push(traffic_section(outcome.traffic, baseline.traffic))
@@ -49,7 +49,7 @@ fn schedule_section(frame: Scene, events: [Event]) -> Text {
   }
 
   var merges = List<(Int, NodeId, Block)>()
-  for node in 0..frame.layers {
+  for node in 0..frame.slices {
     for block in schedule.duties(frame, node) {
       if block.depths.length() >= 2 { merges.push((schedule.round_of(block.depths), node, block)) }
     }

@@ -1,4 +1,4 @@
-// The studio's scene, and the renderer that turns one slice of it into a layer. A chimney smokes in
+// The studio's scene, and the renderer that draws one slice of it. A chimney smokes in
 // front of the moon, and the smoke drifts toward the camera, passing behind a water tower and in
 // front of a pylon. A shot may take its place.
 import ./shot { Shot }
@@ -7,20 +7,20 @@ import ./span { Span }
 // The upper limit only keeps the arithmetic from overflowing.
 pub type Count = Int where 1 <= it <= 65_535
 
-// One frame, cut into `layers` slices, one for each node. The built-in scene's are equally thick,
+// One frame, cut into slices, one for each node. The built-in scene's are equally thick,
 // and a shot's each have any number of the shot's own layers.
-pub data Scene { width: Count, height: Count, layers: Count, shot: Frozen<Shot>? = none }
+pub data Scene { width: Count, height: Count, slices: Count, shot: Frozen<Shot>? = none }
 
 pub fn Scene.of_shot(take shot: Shot, slices: Count) -> Scene {
-  Scene { width: shot.width, height: shot.height, layers: slices, shot: Frozen.of(shot) }
+  Scene { width: shot.width, height: shot.height, slices, shot: Frozen.of(shot) }
 }
 
 pub fn Scene.pixels(self) -> Span { Span { start: 0, end: @width * @height } }
 
-pub fn Scene.depths(self) -> Span { Span { start: 0, end: @layers } }
+pub fn Scene.depths(self) -> Span { Span { start: 0, end: @slices } }
 
-// One pixel of one layer, in 255ths: the light that it adds, and how much it hides of what's
-// behind.
+// One pixel of a layer or a built-in slice, in 255ths: the light that it adds, and how much it
+// hides of what's behind.
 pub data Sample { light: u8, opacity: u8 } where light <= opacity
 
 // The stage is 1,000 units wide, high and deep, whatever the size of the picture.
@@ -101,7 +101,7 @@ fn mist(y: Coordinate, near: Distance, far: Distance) -> Sample {
 }
 
 // Things in the same slice are flattened into one sample. That rounds, as any renderer does, and
-// it's only from the layers on that the arithmetic is exact.
+// it's only from the slices on that the arithmetic is exact.
 fn Sample.flattened_over(self, back: Sample) -> Sample {
   through = 255 - Int(@opacity)
   Sample {
@@ -110,7 +110,7 @@ fn Sample.flattened_over(self, back: Sample) -> Sample {
   }
 }
 
-// Renders one pixel of one layer of the built-in scene. Outside the frame there's nothing.
+// Renders one pixel of one slice of the built-in scene. Outside the frame there's nothing.
 pub fn Scene.sample(self, depth: Size, pixel: Size) -> Sample {
   claim never panics
 
@@ -134,9 +134,9 @@ pub fn Scene.sample(self, depth: Size, pixel: Size) -> Sample {
 
 // Where a slice begins, and the one before it ends.
 fn Scene.front_of(self, depth: Size) -> Distance {
-  require depth <= @layers
+  require depth <= @slices
 
-  (depth * 1000).ceil_div(@layers)
+  (depth * 1000).ceil_div(@slices)
 }
 
 // Where the middle of a row or a column is on the stage.

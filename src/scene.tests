@@ -1,6 +1,6 @@
 import ./pixel { Pixel }
 
-const scene = Scene { width: 100, height: 100, layers: 10 }
+const scene = Scene { width: 100, height: 100, slices: 10 }
 
 fn sample_at(depth: Size, x: Size, y: Size) -> Sample { scene.sample(depth, y * 100 + x) }
 
@@ -13,27 +13,27 @@ test "a prop is only in the slice at its own distance" {
 
 test "smoke is translucent" { expect 0 < sample_at(5, 47, 26).opacity < 255 }
 
-test "every layer has both empty sky and mist" {
+test "every slice has both empty sky and mist" {
   depth = each(0..10)
   expect sample_at(depth, 0, 0).opacity == 0
   expect sample_at(depth, 0, 99).opacity > 0
 }
 
-// The gray of one pixel, once all of its layers are merged.
+// The gray of one pixel, once all of its slices are merged.
 fn shade_of(frame: Scene, at: Size) -> u8 {
   var merged = Pixel.empty()
-  for depth in 0..frame.layers { merged = merged.over(Pixel.of(frame.sample(depth, at))) }
+  for depth in 0..frame.slices { merged = merged.over(Pixel.of(frame.sample(depth, at))) }
   merged.shade()
 }
 
-fn bottom_row_shade(layers: Count, x: Size) -> u8 {
-  shade_of(Scene { ..scene, layers }, 99 * 100 + x)
+fn bottom_row_shade(slices: Count, x: Size) -> u8 {
+  shade_of(Scene { ..scene, slices }, 99 * 100 + x)
 }
 
 test "the mist still glows, and the factory still shows, when there are many slices" {
-  layers = each(100, 1000)
-  expect bottom_row_shade(layers, 0) > 50
-  expect bottom_row_shade(layers, 25) > 110
+  slices = each(100, 1000)
+  expect bottom_row_shade(slices, 0) > 50
+  expect bottom_row_shade(slices, 25) > 110
 }
 
 test "mist that's behind the water tower's leg doesn't cover it when they share a slice" {
@@ -55,7 +55,7 @@ fn unsliced_gray(x: Coordinate, y: Coordinate) -> F64 {
   gray
 }
 
-// A layer has only 255ths, so each slice rounds what's in it.
+// A sample has only 255ths, so each slice rounds what's in it.
 const slicing_error = 4.0
 
 fn expect_unsliced_grays(frame: Scene) {
@@ -69,17 +69,17 @@ test "few slices or very many show the same scene as none" {
   expect_unsliced_grays(Scene {
     width: 25,
     height: 12,
-    layers: each(1, 2, 3, 6, 13, 64, 199, 1001),
+    slices: each(1, 2, 3, 6, 13, 64, 199, 1001),
   })
 }
 
 test "the most slices that are allowed show the same scene as none" {
-  expect_unsliced_grays(Scene { width: 2, height: 3, layers: 65_535 })
+  expect_unsliced_grays(Scene { width: 2, height: 3, slices: 65_535 })
 }
 
 type Slices = Int where 1 <= it <= 1200
 type Side = Int where 1 <= it <= 12
 
-test "any slicing shows the same scene as none" (layers: Slices, width: Side, height: Side) {
-  expect_unsliced_grays(Scene { width, height, layers })
+test "any slicing shows the same scene as none" (slices: Slices, width: Side, height: Side) {
+  expect_unsliced_grays(Scene { width, height, slices })
 }

@@ -1,4 +1,4 @@
-// Who merges what. Node n renders the layer at depth n, so a range of depths is also a group of
+// Who merges what. Node n renders the slice at depth n, so a range of depths is also a group of
 // nodes. Each group is made of a nearer and a farther half, and divides the whole picture evenly
 // among its members. A member merges the two halves' results for its own region, so regions shrink
 // as groups grow. For a power of two this is binary swap. Otherwise one half may have an extra
@@ -26,7 +26,7 @@ pub fn halves(group: Span) -> (Span, Span) {
   (Span { start: group.start, end: middle }, Span { start: middle, end: group.end })
 }
 
-// The round in which a group merges. A single node renders its layer in round 0.
+// The round in which a group merges. A single node renders its slice in round 0.
 pub fn round_of(group: Span) -> Int {
   if group.length() < 2 { 0 } else { round_of(halves(group).0) + 1 }
 }
@@ -192,7 +192,7 @@ pub spec fn is_duty(frame: Scene, node: NodeId, block: Block) -> Bool {
     and block.region.end == end_of_owned(frame, block.depths, node)
 }
 
-// The blocks that a node owns, from its own layer to its strip of the finished picture. A group
+// The blocks that a node owns, from its own slice to its strip of the finished picture. A group
 // that has more members than there are pixels has nothing for some of them.
 pub fn duties(frame: Scene, node: NodeId) -> List<Block> {
   require frame.depths().has(node)

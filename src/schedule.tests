@@ -3,7 +3,7 @@ fn partners(frame: Scene, node: NodeId, block: Block) -> List<NodeId> {
 }
 
 test "eight nodes do a binary swap" {
-  frame = Scene { width: 8, height: 8, layers: 8 }
+  frame = Scene { width: 8, height: 8, slices: 8 }
   node: NodeId = each(0..8)
   blocks = duties(frame, node)
   expect blocks.map(block => block.region.length()) == [64, 32, 16, 8]
@@ -12,7 +12,7 @@ test "eight nodes do a binary swap" {
 }
 
 test "the odd one of three nodes joins in the second round" {
-  frame = Scene { width: 6, height: 1, layers: 3 }
+  frame = Scene { width: 6, height: 1, slices: 3 }
   blocks = duties(frame, 2)
   expect blocks.map(block => "{block.depths} of {block.region}") == ["2 of 0-5", "0-2 of 2-3"]
   expect round_of(blocks[1].depths) == 2
@@ -20,9 +20,9 @@ test "the odd one of three nodes joins in the second round" {
 }
 
 test "each pixel of a group has one owner, and the members' regions are even" {
-  frame = Scene { width: each(1, 7, 101), height: 1, layers: each(1..=33) }
+  frame = Scene { width: each(1, 7, 101), height: 1, slices: each(1..=33) }
   var by_group = Map<Span, List<Share>>()
-  for owner in 0..frame.layers {
+  for owner in 0..frame.slices {
     for block in duties(frame, owner) {
       expect block.depths.has(owner)
       expect (block.region.length() * block.depths.length() - frame.width).abs()
@@ -31,7 +31,7 @@ test "each pixel of a group has one owner, and the members' regions are even" {
     }
   }
 
-  expect by_group.size == 2 * frame.layers - 1
+  expect by_group.size == 2 * frame.slices - 1
   for group, owned in by_group {
     for pixel in 0..frame.width {
       expect owned.count(share => share.block.region.has(pixel)) == 1
@@ -44,7 +44,7 @@ test "each pixel of a group has one owner, and the members' regions are even" {
 }
 
 test "the largest frame doesn't overflow" {
-  frame = Scene { width: 65_535, height: 65_535, layers: 65_535 }
+  frame = Scene { width: 65_535, height: 65_535, slices: 65_535 }
   for block in duties(frame, 65_534) {
     expect shares(frame, block) == [Share { owner: 65_534, block }]
   }

@@ -45,11 +45,11 @@ pub spec fn Shelf.has_all_of(self, earlier: Shelf) -> Bool {
   }
 }
 
-// Whether it has the same results of more than this many layers.
-pub spec fn Shelf.is_same_beyond(self, earlier: Shelf, layers: Int) -> Bool {
+// Whether it has the same results of more than this many slices.
+pub spec fn Shelf.is_same_beyond(self, earlier: Shelf, slices: Int) -> Bool {
   every depths: Span {
     every pixel: Size {
-      if depths.length() > layers { @holds(depths, pixel) == earlier.holds(depths, pixel) }
+      if depths.length() > slices { @holds(depths, pixel) == earlier.holds(depths, pixel) }
     }
   }
 }
@@ -99,7 +99,7 @@ fn insert_in_order(edit pieces: List<Piece>, take piece: Piece) {
   pieces.insert(at, piece)
 }
 
-// A piece fits if it has exactly these depths, since a layer can't be taken back out of a merge.
+// A piece fits if it has exactly these depths, since a slice can't be taken back out of a merge.
 fn Shelf.find(self, depths: Span, pixel: Int) -> read Piece? {
   claim (result is not none) == @holds(depths, pixel)
   claim if result is some(piece) {

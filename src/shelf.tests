@@ -1,4 +1,4 @@
-const frame = Scene { width: 4, height: 3, layers: 2 }
+const frame = Scene { width: 4, height: 3, slices: 2 }
 
 type Edge = Int where 0 <= it <= 11
 
@@ -29,7 +29,7 @@ test "overlapping pieces in any order make up just the blocks that they cover" (
   expect not held.has(block_between(0, first, last))
 }
 
-test "a merged piece doesn't stand in for one of its layers" {
+test "a merged piece doesn't stand in for one of its slices" {
   near = block_between(0, 0, 11)
   var held = Shelf.new(frame)
   held.put(Piece.render(frame, near).over(Piece.render(frame, block_between(1, 0, 11))))

@@ -18,7 +18,7 @@ pub data Setup {
   loss: LossPercent = 0,
   patience: Patience = default_patience,
   crashes: List<Crash> = [],
-} where crashes.all(crash => crash.node < frame.layers)
+} where crashes.all(crash => crash.node < frame.slices)
 
 // There's no picture if every node crashed before it was finished.
 pub data Outcome { picture: Strip?, last_tick: Tick, events: List<Event>, traffic: Traffic }
@@ -44,7 +44,7 @@ spec fn crashes_by(crashes: [Crash], node: Int, tick: Int) -> Bool {
 fn Farm.new(setup: Setup) -> Farm {
   Farm {
     nodes: List.filled_by(
-      setup.frame.layers,
+      setup.frame.slices,
       id => some(Node.new(setup.frame, id, setup.patience)),
     ),
     crashes: setup.crashes,
@@ -98,11 +98,11 @@ fn Farm.is_dead(self, now: Tick) -> Bool {
 
 pub fn run(setup: Setup) -> Outcome {
   // Whatever is lost and whoever crashes, a picture that comes out is whole, and each of its pixels
-  // is what a single machine gets from taking every layer once, in depth order.
+  // is what a single machine gets from taking every slice once, in depth order.
   claim if result.picture is some(picture) {
     picture.shades.size == setup.frame.width * setup.frame.height
       and every i, shade in picture.shades {
-        shade == in_depth_order(setup.frame, i, 0, setup.frame.layers).shade()
+        shade == in_depth_order(setup.frame, i, 0, setup.frame.slices).shade()
       }
   }
 
@@ -116,7 +116,7 @@ pub fn run(setup: Setup) -> Outcome {
   // A run only ends without a picture if every node has crashed, and their last messages have had
   // time to arrive. That a run does end is only tested.
   claim if result.picture is none {
-    every node in 0..setup.frame.layers {
+    every node in 0..setup.frame.slices {
       crashes_by(setup.crashes, node, result.last_tick - max_delay)
     }
   }

@@ -5,7 +5,7 @@ import ./recording
 import ./schedule
 import ./turn { Action }
 
-fn small_frame(layers: Int) -> Scene { Scene { width: 13, height: 7, layers } }
+fn small_frame(slices: Int) -> Scene { Scene { width: 13, height: 7, slices } }
 
 test "any number of nodes get the single machine's picture" {
   frame = small_frame(each(1..=17))
@@ -13,14 +13,14 @@ test "any number of nodes get the single machine's picture" {
 }
 
 test "there may be more nodes than pixels" {
-  frame = Scene { width: each(1, 3), height: 1, layers: 7 }
+  frame = Scene { width: each(1, 3), height: 1, slices: 7 }
   expect run(Setup { frame }).picture == central.assemble(frame).picture
 }
 
 test "each node makes the blocks that the schedule gives it, and no others" {
   frame = small_frame(each(1..=9))
   events = run(Setup { frame }).events
-  for id in 0..frame.layers {
+  for id in 0..frame.slices {
     expect events.filter(event => event.actor == :node(id)).map(event => event.action)
       == schedule.duties(frame, id).map(block => Action.made(block))
   }
@@ -47,7 +47,7 @@ test "giving up on nodes that are alive doesn't change the picture" {
 
 test "any one node may crash at any moment" {
   frame = small_frame(each(2, 3, 6))
-  crash = Crash { node: each(0..frame.layers), tick: each(0..16) }
+  crash = Crash { node: each(0..frame.slices), tick: each(0..16) }
   expect run(Setup { frame, crashes: [crash] }).picture == central.assemble(frame).picture
 }
 
@@ -76,14 +76,14 @@ test "no result is sent twice when nothing is lost" {
 }
 
 test "the busiest machine is sent much less than central assembly sends to its one" {
-  frame = Scene { width: 40, height: 20, layers: each(15, 16) }
+  frame = Scene { width: 40, height: 20, slices: each(15, 16) }
   expect 2 * run(Setup { frame }).traffic.busiest_bytes()
     < central.assemble(frame).traffic.busiest_bytes()
 }
 
 test "a recording is of the same run that the simulation makes" {
   frame = small_frame(each(3, 8))
-  crashes = List.filled_by(each(0, 2, frame.layers), node => Crash { node, tick: 3 * node })
+  crashes = List.filled_by(each(0, 2, frame.slices), node => Crash { node, tick: 3 * node })
   setup = Setup { frame, seed: each(1, 2), loss: each(0, 50), patience: 2, crashes }
   outcome = run(setup)
   recorded = recording.record(setup)
@@ -99,7 +99,7 @@ fn audited(setup: Setup) -> List<audit.Repeat> {
   if outcome.picture is some(picture) {
     expect picture == central.assemble(setup.frame).picture
   } else {
-    expect Set.of(setup.crashes.map(crash => crash.node)).size == setup.frame.layers
+    expect Set.of(setup.crashes.map(crash => crash.node)).size == setup.frame.slices
   }
 
   expect recorded.events() == outcome.events
@@ -118,14 +118,14 @@ type Wave = Int where 0 <= it <= 3
 type Delay = Int where 0 <= it <= 20
 
 test "whatever crashes, the picture is right and nothing that survives is made again" (
-  layers: FewNodes,
+  slices: FewNodes,
   planned: List<PlannedCrash>,
   loss: LightLoss,
   seed: u16,
 ) {
-  frame = small_frame(layers)
+  frame = small_frame(slices)
   crashes = planned.map(plan => Crash {
-    node: plan.node % layers,
+    node: plan.node % slices,
     tick: plan.wave * ample_patience * retry_after + plan.delay,
   })
 
@@ -140,12 +140,12 @@ test "nothing that survives is made again, whichever two of five nodes crash" {
 }
 
 test "nothing that survives is made again on a large farm, whether few nodes crash or most" {
-  frame = Scene { width: each(5, 31), height: 7, layers: each(37, 100, 257) }
+  frame = Scene { width: each(5, 31), height: 7, slices: each(37, 100, 257) }
   victims_in_ten = each(1, 5, 9)
 
   // With nothing lost, a live node always answers in time. The crashes go on through the recovery.
   crashes = List
-    .filled_by(frame.layers, node => Crash { node, tick: node * 13 % 71 })
+    .filled_by(frame.slices, node => Crash { node, tick: node * 13 % 71 })
     .filter(crash => crash.node * 7 % 10 < victims_in_ten)
   expect audited(Setup { frame, patience: 1, crashes }) == []
 }
@@ -156,7 +156,7 @@ type ShortPatience = Int where 1 <= it <= 3
 type NarrowWidth = Int where 1 <= it <= 20
 
 test "work is only repeated if its holder was taken for crashed, or it was taken from its maker" (
-  layers: ManyNodes,
+  slices: ManyNodes,
   width: NarrowWidth,
   planned: List<PlannedCrash>,
   loss: HeavyLoss,
@@ -164,17 +164,17 @@ test "work is only repeated if its holder was taken for crashed, or it was taken
   seed: u16,
 ) {
   crashes = planned.map(plan => Crash {
-    node: plan.node % layers,
+    node: plan.node % slices,
     tick: plan.wave * patience * retry_after + plan.delay,
   })
 
-  setup = Setup { frame: Scene { width, height: 3, layers }, seed, loss, patience, crashes }
+  setup = Setup { frame: Scene { width, height: 3, slices }, seed, loss, patience, crashes }
   expect audited(setup).filter(repeat => not repeat.is_excused()) == []
 }
 
 test "a node that was taken for crashed carries on, even where its stand-in got there first" {
   // Node 2 is standing in for node 1 when the display gives up on it too, and turns to node 0.
-  frame = Scene { width: 8, height: 4, layers: 3 }
+  frame = Scene { width: 8, height: 4, slices: 3 }
   setup = Setup { frame, seed: 5, loss: 30, patience: 2, crashes: [Crash { node: 1, tick: 4 }] }
   repeats = audited(setup)
   expect repeats.map(repeat => (repeat.maker, repeat.holder)) == [(2, 0), (2, 0), (2, 0)]
@@ -184,7 +184,7 @@ test "a node that was taken for crashed carries on, even where its stand-in got 
 test "a node that the display passed over may repeat the work when it's asked after all" {
   // Node 0's strip falls to node 1, but the display has given up on it, and asks node 2 until it
   // hears from node 1 again.
-  frame = Scene { width: 8, height: 1, layers: 3 }
+  frame = Scene { width: 8, height: 1, slices: 3 }
   setup = Setup { frame, seed: 12, loss: 30, patience: 2, crashes: [Crash { node: 0, tick: 4 }] }
   repeats = audited(setup).filter(repeat => not repeat.was_holder_given_up_on)
   expect repeats.map(repeat => (repeat.maker, repeat.holder)) == [(1, 2)]
@@ -192,15 +192,15 @@ test "a node that the display passed over may repeat the work when it's asked af
 }
 
 test "a node finishes work that was taken from it, even once it's been sent a strip that has it" {
-  frame = Scene { width: 8, height: 2, layers: 5 }
+  frame = Scene { width: 8, height: 2, slices: 5 }
   repeats = audited(Setup { frame, seed: 139, loss: 30, patience: 1 })
   expect repeats.any(repeat => repeat.maker == repeat.holder)
   expect repeats.all(repeat => repeat.is_excused())
 }
 
 test "a node that crashes in mid-swap has only its kept half rendered again" {
-  // By tick 3, node 3 has sent pixels 0-15 of its layer to node 2, where they survive.
-  frame = Scene { width: 8, height: 4, layers: 4 }
+  // By tick 3, node 3 has sent pixels 0-15 of its slice to node 2, where they survive.
+  frame = Scene { width: 8, height: 4, slices: 4 }
   events = run(Setup { frame, seed: 1, crashes: [Crash { node: 3, tick: 4 }] }).events
   repairs = events.filter_map(event => match event.action {
     :rebuilt(share) => "rebuilt {share.block.depths} of {share.block.region}"

@@ -77,7 +77,7 @@ fn painted(cards: [Card]) -> List<u8> {
 }
 
 fn expect_run_agrees(cards: [Card], built_in: Setup) {
-  setup = Setup { ..built_in, frame: Scene.of_shot(shot_of(cards), built_in.frame.layers) }
+  setup = Setup { ..built_in, frame: Scene.of_shot(shot_of(cards), built_in.frame.slices) }
   outcome = simulation.run(setup)
   expect outcome.picture?.shades == painted(cards)
 
@@ -97,7 +97,7 @@ test "a shot has the model's picture and traffic, and the built-in scene's event
   crashes = planned
     .map(((node, tick)) => Crash { node: node % nodes, tick })
     .filter(crash => crash.node != seed % nodes)  // One node survives.
-  frame = Scene { width: frame_width, height: frame_height, layers: nodes }
+  frame = Scene { width: frame_width, height: frame_height, slices: nodes }
   expect_run_agrees(cards, Setup { frame, seed, loss, patience: 2, crashes })
 }
 
@@ -112,7 +112,7 @@ test "faint layers behind a dark one add up the same, however they are sliced" {
     Card { image: :premultiplied([sample; 6]), left: i % 2, top: i % 3 - 1 }
   })
 
-  frame = Scene { width: frame_width, height: frame_height, layers: each(1..=15) }
+  frame = Scene { width: frame_width, height: frame_height, slices: each(1..=15) }
   expect_run_agrees(cards, Setup { frame })
 }
 

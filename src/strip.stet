@@ -1,4 +1,4 @@
-// Finished parts of the picture. Once a pixel has every layer it's rounded to a gray, so the long
+// Finished parts of the picture. Once a pixel has every slice it's rounded to a gray, so the long
 // exact numbers never have to travel to the display.
 import ./pgm { Image }
 import ./piece { Piece }
@@ -13,9 +13,9 @@ pub type Strip {
 }
   claim @shades.size == @region.length()
 
-  // Each gray is the single machine's exact result for all the layers, rounded once.
+  // Each gray is the single machine's exact result for all the slices, rounded once.
   claim every i, shade in @shades {
-    shade == in_depth_order(@scene, @region.start + i, 0, @scene.layers).shade()
+    shade == in_depth_order(@scene, @region.start + i, 0, @scene.slices).shade()
   }
 
 pub fn Strip.finish(piece: Piece) -> Strip {

@@ -14,7 +14,7 @@ const run_bytes = 4
 fn is_merged(piece: Piece) -> Bool {
   (scene, depths) = (piece.scene, piece.block.depths)
   depths.length() > 1
-    or (scene.shot is some(shot) and shot.slice(depths.start, scene.layers).size > 1)
+    or (scene.shot is some(shot) and shot.slice(depths.start, scene.slices).size > 1)
 }
 
 fn piece_bytes(piece: Piece) -> Int {

@@ -5,20 +5,20 @@ import ./span { Span }
 import ./strip { Strip }
 import ./wire
 
-// The top row of this frame begins with empty sky, and its bottom row has mist in both layers.
-const frame = Scene { width: 10, height: 20, layers: 2 }
+// The top row of this frame begins with empty sky, and its bottom row has mist in both slices.
+const frame = Scene { width: 10, height: 20, slices: 2 }
 const sky = Span { start: 0, end: 1 }
 const ground = Span { start: 190, end: 200 }
 
-fn layer(depth: Size, region: Span) -> Piece {
+fn slice(depth: Size, region: Span) -> Piece {
   Piece.render(frame, Block { depths: Span { start: depth, end: depth + 1 }, region })
 }
 
-test "an empty region costs only a header, and exact numbers grow as layers are merged" {
-  expect bytes_of(:piece(layer(0, sky))) == 16
-  expect bytes_of(:piece(layer(0, ground))) == 16 + 4 + 10 * 2
+test "an empty region costs only a header, and exact numbers grow as slices are merged" {
+  expect bytes_of(:piece(slice(0, sky))) == 16
+  expect bytes_of(:piece(slice(0, ground))) == 16 + 4 + 10 * 2
 
-  merged = layer(0, ground).over(layer(1, ground))
+  merged = slice(0, ground).over(slice(1, ground))
   expect bytes_of(:piece(merged)) == 16 + 4 + 10 * 5
   expect bytes_of(:strip(Strip.finish(merged))) == 16 + 10
 }
@@ -34,17 +34,17 @@ fn merged_piece(scene: Scene, block: Block) -> Piece {
 }
 
 test "the length of a number takes a second byte from 128 bytes on" {
-  (layers, bytes) = each((127, 1 + 2 * 127), (128, 2 + 2 * 128), (129, 2 + 2 * 129), (300, 2 + 300))
+  (slices, bytes) = each((127, 1 + 2 * 127), (128, 2 + 2 * 128), (129, 2 + 2 * 129), (300, 2 + 300))
 
-  // The one pixel has 150 veils of mist, and each layer that has any adds a byte to its numbers.
-  deep = Scene { width: 1, height: 10, layers }
+  // The one pixel has 150 veils of mist, and each slice that has any adds a byte to its numbers.
+  deep = Scene { width: 1, height: 10, slices }
   piece = merged_piece(deep, Block { depths: deep.depths(), region: Span { start: 9, end: 10 } })
   expect bytes_of(:piece(piece)) == 16 + 4 + bytes
 }
 
 test "a piece's size agrees with a count of its samples, through gaps and long numbers" {
-  deep = Scene { width: 9, height: 9, layers: each(7, 140) }
-  depths = Span { start: each(0, 5), end: each(6, deep.layers) }
+  deep = Scene { width: 9, height: 9, slices: each(7, 140) }
+  depths = Span { start: each(0, 5), end: each(6, deep.slices) }
   region = Span { start: each(0, 17), end: each(17, 20, 81) }
   message: Message = :piece(merged_piece(deep, Block { depths, region }))
   expect bytes_of(message) == wire.size_of(message)
@@ -56,7 +56,7 @@ test "a second copy counts as a repeat, and the busiest receiver is found" {
     traffic.count(Envelope {
       from: :node(0),
       to: :node(receiver),
-      message: :piece(layer(0, ground)),
+      message: :piece(slice(0, ground)),
     })
   }
 

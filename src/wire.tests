@@ -19,7 +19,7 @@ fn samples_at(frame: Scene, block: Block, pixel: Size) -> List<Texel> {
     else return List.filled_by(far - near, i => Texel.premultiplied(frame.sample(near + i, pixel)))
 
   count = shot.layers.size
-  shot.layers[near * count / frame.layers..far * count / frame.layers].map(
+  shot.layers[near * count / frame.slices..far * count / frame.slices].map(
     layer => layer.sample(pixel % frame.width, pixel / frame.width)
   )
 }

@@ -39,33 +39,33 @@ proof fn other_columns_add_nothing(layers: [Frozen<Layer>], x: Size, y: Size) {
 // The slices up to `far` have each of the layers before the next slice once, in order.
 proof fn slices_follow_on(scene: Scene, shot: Shot, pixel: Size, far: Size) {
   require scene.shot is some(own) and own.value == shot
-  require scene.pixels().has(pixel), far <= scene.layers
+  require scene.pixels().has(pixel), far <= scene.slices
   decreases far
 
   spec (x, y) = (pixel % scene.width, pixel / scene.width)
-  spec layers = shot.layers[..far * shot.layers.size / scene.layers]
+  spec layers = shot.layers[..far * shot.layers.size / scene.slices]
   claim in_depth_order(scene, pixel, 0, far) == composite(layers, x, y)
 
   if far > 0 {
     slices_follow_on(scene, shot, pixel, far - 1)
-    stack_splits(layers, (far - 1) * shot.layers.size / scene.layers, x, y)
+    stack_splits(layers, (far - 1) * shot.layers.size / scene.slices, x, y)
   }
 }
 
 pub proof fn slices_make_the_shot(scene: Scene) {
   claim if scene.shot is some(shot) {
     every pixel in 0..scene.width * scene.height {
-      in_depth_order(scene, pixel, 0, scene.layers)
+      in_depth_order(scene, pixel, 0, scene.slices)
         == composite(shot.layers, pixel % scene.width, pixel / scene.width)
     }
   }
 
   if scene.shot is some(shot) {
     prove every pixel in 0..scene.width * scene.height {
-      in_depth_order(scene, pixel, 0, scene.layers)
+      in_depth_order(scene, pixel, 0, scene.slices)
         == composite(shot.layers, pixel % scene.width, pixel / scene.width)
     } by {
-      slices_follow_on(scene, shot.value, pixel, scene.layers)
+      slices_follow_on(scene, shot.value, pixel, scene.slices)
     }
   }
 }
