@@ -28,7 +28,7 @@ pub fn Repeat.is_excused(self) -> Bool {
 data Holding { holder: NodeId, region: Span }
 
 type Ledger {
-  frame: Scene,
+  scene: Scene,
   by_depths: Map<Span, List<Holding>> = Map(),  // Only what the survivors have.
   given_up_on: Set<NodeId> = Set(),
   missing: Set<(Address, NodeId)> = Set(),  // Who takes whom for crashed at present.
@@ -75,9 +75,9 @@ fn merged_into(whole: Span, half: Span) -> Span {
 // A node that fetches or rebuilds a block has taken over the larger ones that it goes into, up to
 // one of its own.
 fn Ledger.enter_need(edit self, taker: NodeId, block: Block) {
-  if block.depths == @frame.depths() { return }
-  larger = Block { ..block, depths: merged_into(@frame.depths(), block.depths) }
-  for share in schedule.shares(@frame, larger) {
+  if block.depths == @scene.depths() { return }
+  larger = Block { ..block, depths: merged_into(@scene.depths(), block.depths) }
+  for share in schedule.shares(@scene, larger) {
     if share.owner == taker { continue }
     @take_away(:node(taker), share)
     @enter_need(taker, share.block)
@@ -86,10 +86,10 @@ fn Ledger.enter_need(edit self, taker: NodeId, block: Block) {
 
 // The display takes a strip away from each node that's in line for it before the one that it asks.
 fn Ledger.enter_strip_request(edit self, asked: NodeId, strip: Block) {
-  var owner = schedule.shares(@frame, strip)[0].owner
+  var owner = schedule.shares(@scene, strip)[0].owner
   while owner != asked {
     @take_away(:display, Share { owner, block: strip })
-    owner = (owner + 1) % @frame.slices
+    owner = (owner + 1) % @scene.slices
   }
 }
 
@@ -188,8 +188,8 @@ fn Ledger.expect_on_shelves(self, run: Recording) {
   }
 }
 
-pub fn repeated_work(frame: Scene, run: Recording) -> List<Repeat> {
-  var ledger = Ledger { frame }
+pub fn repeated_work(scene: Scene, run: Recording) -> List<Repeat> {
+  var ledger = Ledger { scene }
   for activity in run.activities { ledger.enter(activity) }
   ledger.expect_on_shelves(run)
   ledger.repeats
@@ -206,7 +206,7 @@ test "a node that was taken for crashed is only excused the work that was taken 
   region = Span { start: 0, end: 2 }
   own = Share { owner: 1, block: Block { depths: Span { start: 1, end: 2 }, region } }
   other = Share { owner: 2, block: Block { depths: Span { start: 2, end: 3 }, region } }
-  var ledger = Ledger { frame: Scene { width: 8, height: 1, slices: 4 } }
+  var ledger = Ledger { scene: Scene { width: 8, height: 1, slices: 4 } }
   ledger.enter_actions(:node(0), [:gave_up_on(1), :gave_up_on(2), :rebuilt(own), :rebuilt(other)])
 
   // Node 3 has the rest of node 1's slice, though it never gave up on node 1.

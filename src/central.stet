@@ -9,26 +9,26 @@ import ./traffic { Traffic }
 
 pub data Assembly { picture: Strip, traffic: Traffic }
 
-fn send_slice(frame: Scene, depth: Size, edit traffic: Traffic) -> Piece {
+fn send_slice(scene: Scene, depth: Size, edit traffic: Traffic) -> Piece {
   depths = Span { start: depth, end: depth + 1 }
-  slice = Piece.render(frame, Block { depths, region: frame.pixels() })
+  slice = Piece.render(scene, Block { depths, region: scene.pixels() })
   traffic.count(Envelope { from: :node(depth), to: :display, message: :piece(slice) })
   slice
 }
 
 // It merges by halves, so that each small slice doesn't cost a pass over all those before it.
-fn merge_slices(frame: Scene, depths: Span, edit traffic: Traffic) -> Piece {
+fn merge_slices(scene: Scene, depths: Span, edit traffic: Traffic) -> Piece {
   require depths.length() > 0
-  claim result.scene == frame and result.block == Block { depths, region: frame.pixels() }
+  claim result.scene == scene and result.block == Block { depths, region: scene.pixels() }
 
-  if depths.length() == 1 { return send_slice(frame, depths.start, edit traffic) }
+  if depths.length() == 1 { return send_slice(scene, depths.start, edit traffic) }
   middle = depths.start + depths.length() / 2
-  front = merge_slices(frame, Span { ..depths, end: middle }, edit traffic)
-  front.over(merge_slices(frame, Span { ..depths, start: middle }, edit traffic))
+  front = merge_slices(scene, Span { ..depths, end: middle }, edit traffic)
+  front.over(merge_slices(scene, Span { ..depths, start: middle }, edit traffic))
 }
 
-pub fn assemble(frame: Scene) -> Assembly {
+pub fn assemble(scene: Scene) -> Assembly {
   var traffic = Traffic.new()
-  merged = merge_slices(frame, frame.depths(), edit traffic)
+  merged = merge_slices(scene, scene.depths(), edit traffic)
   Assembly { picture: Strip.finish(merged), traffic }
 }

@@ -9,15 +9,15 @@ import ./strip { Strip }
 import ./turn { Turn }
 
 pub type Display {
-  pub readonly frame: Scene,
+  pub readonly scene: Scene,
   awaited: List<Share>,
   strips: Map<Size, Strip>,  // The key is a strip's first pixel.
   requests: Requests,
 }
 
-pub fn Display.new(frame: Scene, patience: Patience) -> Display {
-  awaited = schedule.shares(frame, Block { depths: frame.depths(), region: frame.pixels() })
-  Display { frame, awaited, strips: Map(), requests: Requests.new(patience) }
+pub fn Display.new(scene: Scene, patience: Patience) -> Display {
+  awaited = schedule.shares(scene, Block { depths: scene.depths(), region: scene.pixels() })
+  Display { scene, awaited, strips: Map(), requests: Requests.new(patience) }
 }
 
 pub fn Display.step(edit self, now: Tick, take inbox: List<Envelope>) -> Turn {
@@ -37,8 +37,8 @@ pub fn Display.step(edit self, now: Tick, take inbox: List<Envelope>) -> Turn {
 }
 
 fn Display.supplier(self, owner: NodeId) -> NodeId? {
-  for offset in 0..@frame.slices {
-    node = (owner + offset) % @frame.slices
+  for offset in 0..@scene.slices {
+    node = (owner + offset) % @scene.slices
     if not @requests.is_missing(node) { return node }
   }
 
@@ -56,11 +56,11 @@ fn Display.receive(edit self, take envelope: Envelope, edit turn: Turn) {
 
 // The whole picture, once every strip has come.
 pub fn Display.picture(self) -> Strip? {
-  claim if result is some(whole) { whole.scene == @frame and whole.region == @frame.pixels() }
+  claim if result is some(whole) { whole.scene == @scene and whole.region == @scene.pixels() }
 
   if not @awaited.is_empty() { return none }
-  var whole = Strip.empty(@frame)
-  while whole.region.end != @frame.pixels().end { whole.extend(@strips[whole.region.end]) }
+  var whole = Strip.empty(@scene)
+  while whole.region.end != @scene.pixels().end { whole.extend(@strips[whole.region.end]) }
 
   whole
 }

@@ -1,10 +1,10 @@
 import ./message { retry_after }
 
 // One pixel, which is node 3's strip.
-const frame = Scene { width: 1, height: 1, slices: 4 }
+const one_pixel = Scene { width: 1, height: 1, slices: 4 }
 
 test "a silent node's strip is asked of each node after it in turn, and then of itself again" {
-  var display = Display.new(frame, patience: 1), asked = List<Text>()
+  var display = Display.new(one_pixel, patience: 1), asked = List<Text>()
   for now in 0..5 * retry_after {
     for envelope in display.step(now, []).outbox {
       if envelope.to is :node(node) { asked.push("{node} at {now}") }

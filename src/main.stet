@@ -104,18 +104,18 @@ fn main() -> u8 {
     return io.report(2, "layers: {unquoted_line(name)} is the shot's own file")
   }
 
-  frame = load_scene(options) catch fault {
+  scene = load_scene(options) catch fault {
     return io.report(2, "layers: {unquoted_line(fault.message)}")
   }
 
-  if options.crashes.any(crash => crash.node >= frame.slices) {
+  if options.crashes.any(crash => crash.node >= scene.slices) {
     return cli.report(
       cli.invalid("layers", "--crash names a node that doesn't exist (the first is 0)")
     )
   }
 
   setup = Setup {
-    frame,
+    scene,
     seed: options.seed,
     loss: options.loss,
     patience: options.patience,
@@ -123,7 +123,7 @@ fn main() -> u8 {
   }
 
   outcome = simulation.run(setup)
-  baseline = central.assemble(frame)
+  baseline = central.assemble(scene)
   var exit_code: u8 = 0
   if outcome.picture is some(picture) {
     if picture != baseline.picture { panic("both pictures are the single machine's") }
@@ -135,7 +135,7 @@ fn main() -> u8 {
   }
 
   if not options.prints_picture() {
-    text = report.full_text(frame, outcome, baseline, with_drawing: options.output is none)
+    text = report.full_text(scene, outcome, baseline, with_drawing: options.output is none)
     io.write_stdout(text) catch e { return io.report(3, "layers: output was lost: {e}") }
   }
 

@@ -20,13 +20,13 @@ test "without a shot, there are six nodes and the picture is 76 by 24" with scen
 }
 
 test "every option reaches the simulation" with scenarios {
-  frame = Scene { width: 9, height: 4, slices: 5 }
+  scene = Scene { width: 9, height: 4, slices: 5 }
   crashes: List<Crash> = [Crash { node: 3, tick: 2 }, Crash { node: 0, tick: 7 }]
-  outcome = simulation.run(Setup { frame, seed: 8, loss: 25, patience: 3, crashes })
+  outcome = simulation.run(Setup { scene, seed: 8, loss: 25, patience: 3, crashes })
   with_tool(() => {
     faults = "--seed 8 --loss 25 --patience 3 --crash 3@2 --crash 0@7"
     expect run_command("-n 5 --width 9 --height 4 {faults}")
-      == CommandResult { stdout: report.full_text(frame, outcome, central.assemble(frame)) }
+      == CommandResult { stdout: report.full_text(scene, outcome, central.assemble(scene)) }
   })
 }
 

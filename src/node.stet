@@ -33,10 +33,10 @@ pub type Node {
 }
   // A node never throws a result away.
   claim every method { @shelf.has_all_of(old @shelf) }
-  claim every block in @duties { is_duty(@shelf.frame, @id, block) }
+  claim every block in @duties { is_duty(@shelf.scene, @id, block) }
 
 spec fn Node.view(self) -> View {
-  View { frame: @shelf.frame, node: @id, missing: @requests.missing }
+  View { scene: @shelf.scene, node: @id, missing: @requests.missing }
 }
 
 spec fn Node.has_halves_of(self, block: Block) -> Bool {
@@ -45,11 +45,11 @@ spec fn Node.has_halves_of(self, block: Block) -> Bool {
   @shelf.covers(Block { ..block, depths: near }) and @shelf.covers(Block { ..block, depths: far })
 }
 
-pub fn Node.new(frame: Scene, id: NodeId, patience: Patience) -> Node {
+pub fn Node.new(scene: Scene, id: NodeId, patience: Patience) -> Node {
   Node {
     id,
-    shelf: Shelf.new(frame),
-    duties: schedule.duties(frame, id),
+    shelf: Shelf.new(scene),
+    duties: schedule.duties(scene, id),
     orders: [],
     answered_at: Map(),
     requests: Requests.new(patience),
@@ -76,7 +76,7 @@ pub fn Node.step(edit self, now: Tick, take inbox: List<Envelope>) -> Turn {
   }
 
   for block in replace(edit @duties, []) {
-    inputs = schedule.inputs(@shelf.frame, block)
+    inputs = schedule.inputs(@shelf.scene, block)
     proof inputs_may_be_sought(@view(), block, inputs)
     is_ready = @gather(inputs, edit turn)
     if is_ready { @make(@id, block, edit turn) } else { @duties.push(block) }
@@ -84,8 +84,8 @@ pub fn Node.step(edit self, now: Tick, take inbox: List<Envelope>) -> Turn {
 
   // An order is for a block of this node's own, unless the display wants a missing node's strip.
   for order in replace(edit @orders, []) {
-    is_ready = if order.block.depths == @shelf.frame.depths() {
-      @gather(schedule.shares(@shelf.frame, order.block), edit turn)
+    is_ready = if order.block.depths == @shelf.scene.depths() {
+      @gather(schedule.shares(@shelf.scene, order.block), edit turn)
     } else {
       @shelf.has(order.block)
     }
@@ -131,7 +131,7 @@ fn Node.answer(edit self, order: Order, edit turn: Turn) {
 fn Node.make(edit self, owner: NodeId, block: Block, edit turn: Turn) {
   // It only makes another's block if it hasn't got all of it, and has given up on its owner and on
   // the owners of the larger results that it's needed for (see `View.may_make_pixel`).
-  proved require owns(@shelf.frame, owner, block) and @view().may_make(block)
+  proved require owns(@shelf.scene, owner, block) and @view().may_make(block)
   proved require owner == @id or not @shelf.covers(block)
   proved require @has_halves_of(block)
   claim @view() == old @view()
@@ -157,7 +157,7 @@ fn Node.make(edit self, owner: NodeId, block: Block, edit turn: Turn) {
     ]
 
   if block.depths.length() < 2 {
-    @shelf.put(Piece.render(@shelf.frame, block))
+    @shelf.put(Piece.render(@shelf.scene, block))
   } else {
     (near, far) = schedule.halves(block.depths)
     front = @shelf.get(Block { ..block, depths: near })
@@ -212,7 +212,7 @@ fn Node.stand_in(edit self, share: Share, edit turn: Turn) -> Bool {
   claim @view().extends(old @view())
   claim @shelf.is_same_beyond(old @shelf, share.block.depths.length())
 
-  inputs = schedule.inputs(@shelf.frame, share.block)
+  inputs = schedule.inputs(@shelf.scene, share.block)
   proof inputs_may_be_sought(@view(), share.block, inputs)
   if not @gather(inputs, edit turn) { return false }
   proof share_stays_allowed(old @view(), @view(), share)

@@ -3,16 +3,16 @@ import ./scene { Count, Sample }
 import ./shot { Cutout, Layer, Shot }
 import ./texel { Texel }
 
-const frame = Scene { width: 12, height: 6, slices: 3 }
+const three_slices = Scene { width: 12, height: 6, slices: 3 }
 
-fn slice(depth: Size, region: Span = frame.pixels()) -> Piece {
-  Piece.render(frame, Block { depths: Span { start: depth, end: depth + 1 }, region })
+fn slice(depth: Size, region: Span = three_slices.pixels()) -> Piece {
+  Piece.render(three_slices, Block { depths: Span { start: depth, end: depth + 1 }, region })
 }
 
 test "three slices merge to the same piece from either end" {
   merged = slice(0).over(slice(1)).over(slice(2))
   expect merged == slice(0).over(slice(1).over(slice(2)))
-  expect merged.block == Block { depths: frame.depths(), region: frame.pixels() }
+  expect merged.block == Block { depths: three_slices.depths(), region: three_slices.pixels() }
 }
 
 test "a piece can be cut anywhere and joined again" {

@@ -41,10 +41,10 @@ fn addressed_to(address: Address, arrivals: [Envelope]) -> List<Envelope> {
 const deadline = 100_000
 
 pub fn record(setup: Setup) -> Recording {
-  frame = setup.frame
-  var display = Display.new(frame, setup.patience), network = Network.new(setup.seed, setup.loss)
+  scene = setup.scene
+  var display = Display.new(scene, setup.patience), network = Network.new(setup.seed, setup.loss)
   var recording = Recording {
-    nodes: List.filled_by(frame.slices, id => some(Node.new(frame, id, setup.patience))),
+    nodes: List.filled_by(scene.slices, id => some(Node.new(scene, id, setup.patience))),
   }
 
   var ticks_without_nodes = 0
@@ -57,7 +57,7 @@ pub fn record(setup: Setup) -> Recording {
     }
 
     arrivals = network.arrivals(now)
-    for id in 0..frame.slices {
+    for id in 0..scene.slices {
       edit member = recording.nodes[id] else continue
       inbox = addressed_to(:node(id), arrivals)
       turn = member.step(now, inbox)

@@ -20,11 +20,11 @@ spec fn parent(whole: Span, group: Span) -> Span {
 }
 
 // What one node believes.
-pub spec data View { frame: Scene, node: NodeId, missing: Set<NodeId> }
+pub spec data View { scene: Scene, node: NodeId, missing: Set<NodeId> }
 
 spec fn View.has_lost_owner(self, group: Span, pixel: Int) -> Bool {
   any other in group.start..group.end {
-    owns_pixel(@frame, group, other, pixel) and @missing.has(other)
+    owns_pixel(@scene, group, other, pixel) and @missing.has(other)
   }
 }
 
@@ -32,42 +32,42 @@ spec fn View.has_lost_owner(self, group: Span, pixel: Int) -> Bool {
 // owner, and on the owner of each larger result that has those slices, up to one of its own or to
 // the finished picture. So it never goes past a result that a node it believes in would hold.
 pub spec fn View.may_make_pixel(self, group: Span, pixel: Int) -> Bool {
-  decreases max(@frame.slices - group.length(), 0)
+  decreases max(@scene.slices - group.length(), 0)
 
-  if not is_group_of(@frame.depths(), group) { return false }
-  if owns_pixel(@frame, group, @node, pixel) { return true }
+  if not is_group_of(@scene.depths(), group) { return false }
+  if owns_pixel(@scene, group, @node, pixel) { return true }
   @has_lost_owner(group, pixel)
-    and (group == @frame.depths() or @may_make_pixel(parent(@frame.depths(), group), pixel))
+    and (group == @scene.depths() or @may_make_pixel(parent(@scene.depths(), group), pixel))
 }
 
 pub spec fn View.may_make(self, block: Block) -> Bool {
-  is_group_of(@frame.depths(), block.depths)
+  is_group_of(@scene.depths(), block.depths)
     and every pixel in block.region.start..block.region.end { @may_make_pixel(block.depths, pixel) }
 }
 
 // The share is part of the finished picture, or an input of something that the node may make.
 pub spec fn View.may_seek(self, share: Share) -> Bool {
   group = share.block.depths
-  is_group_of(@frame.depths(), group)
-    and owns(@frame, share.owner, share.block)
-    and (group == @frame.depths()
-      or @may_make(Block { ..share.block, depths: parent(@frame.depths(), group) }))
+  is_group_of(@scene.depths(), group)
+    and owns(@scene, share.owner, share.block)
+    and (group == @scene.depths()
+      or @may_make(Block { ..share.block, depths: parent(@scene.depths(), group) }))
 }
 
 // Two nodes never both make the same pixel of a result, unless one has given up on the other, or
 // both are standing in for the owner of that pixel of the finished picture.
 pub proof fn work_is_not_doubled(a: View, b: View, group: Span, pixel: Size) {
-  require a.frame == b.frame and a.node != b.node and pixel < a.frame.width * a.frame.height
+  require a.scene == b.scene and a.node != b.node and pixel < a.scene.width * a.scene.height
   require a.may_make_pixel(group, pixel) and b.may_make_pixel(group, pixel)
-  decreases max(a.frame.slices - group.length(), 0)
+  decreases max(a.scene.slices - group.length(), 0)
 
-  spec whole = a.frame.depths()
+  spec whole = a.scene.depths()
   claim a.missing.has(b.node)
     or b.missing.has(a.node)
     or (a.has_lost_owner(whole, pixel) and b.has_lost_owner(whole, pixel))
 
-  one_owner(a.frame, group, pixel)
-  is_owned = owns_pixel(a.frame, group, a.node, pixel) or owns_pixel(a.frame, group, b.node, pixel)
+  one_owner(a.scene, group, pixel)
+  is_owned = owns_pixel(a.scene, group, a.node, pixel) or owns_pixel(a.scene, group, b.node, pixel)
   if group != whole and not is_owned { work_is_not_doubled(a, b, parent(whole, group), pixel) }
 }
 
@@ -91,29 +91,29 @@ pub proof fn inputs_may_be_sought(view: View, block: Block, inputs: [Share]) {
   require every input in inputs {
     is_half_of(block.depths, input.block.depths)
       and block.region.contains(input.block.region)
-      and owns(view.frame, input.owner, input.block)
+      and owns(view.scene, input.owner, input.block)
   }
 
   claim every input in inputs { view.may_seek(input) }
 
   prove every input in inputs { view.may_seek(input) } by {
-    parent_of_half(view.frame.depths(), block.depths, input.block.depths)
+    parent_of_half(view.scene.depths(), block.depths, input.block.depths)
   }
 }
 
 pub spec fn View.extends(self, earlier: View) -> Bool {
-  @frame == earlier.frame and @node == earlier.node and every other: NodeId {
+  @scene == earlier.scene and @node == earlier.node and every other: NodeId {
     if earlier.missing.has(other) { @missing.has(other) }
   }
 }
 
 proof fn pixel_stays_allowed(earlier: View, later: View, group: Span, pixel: Int) {
   require later.extends(earlier), earlier.may_make_pixel(group, pixel)
-  decreases max(earlier.frame.slices - group.length(), 0)
+  decreases max(earlier.scene.slices - group.length(), 0)
   claim later.may_make_pixel(group, pixel)
 
-  if group != earlier.frame.depths() and not owns_pixel(earlier.frame, group, earlier.node, pixel) {
-    pixel_stays_allowed(earlier, later, parent(earlier.frame.depths(), group), pixel)
+  if group != earlier.scene.depths() and not owns_pixel(earlier.scene, group, earlier.node, pixel) {
+    pixel_stays_allowed(earlier, later, parent(earlier.scene.depths(), group), pixel)
   }
 }
 
@@ -122,8 +122,8 @@ pub proof fn share_stays_allowed(earlier: View, later: View, share: Share) {
   require later.extends(earlier), earlier.may_seek(share)
   claim later.may_seek(share)
 
-  if share.block.depths != earlier.frame.depths() {
-    group = parent(earlier.frame.depths(), share.block.depths)
+  if share.block.depths != earlier.scene.depths() {
+    group = parent(earlier.scene.depths(), share.block.depths)
     prove every pixel in share.block.region.start..share.block.region.end {
       later.may_make_pixel(group, pixel)
     } by {

@@ -11,14 +11,14 @@ import ./traffic { Purpose, Traffic }
 import ./turn { Event }
 
 pub fn full_text(
-  frame: Scene,
+  scene: Scene,
   outcome: Outcome,
   baseline: Assembly,
   with_drawing: Bool = true,
 ) -> Text {
   var sections: List<Text> = [picture_section(outcome, with_drawing)]
-  if frame.shot is some(shot) { sections.push(slices_section(shot, frame.slices)) }
-  sections.push(schedule_section(frame, outcome.events))
+  if scene.shot is some(shot) { sections.push(slices_section(shot, scene.slices)) }
+  sections.push(schedule_section(scene, outcome.events))
   if recovery_section(outcome.events) is some(section) { sections.push(section) }
   sections.push(traffic_section(outcome.traffic, baseline.traffic))
   sections.join("\n")
@@ -42,15 +42,15 @@ fn slices_section(shot: Shot, nodes: Count) -> Text {
 }
 
 // The plan, with the tick at which each of its merges was really done.
-fn schedule_section(frame: Scene, events: [Event]) -> Text {
+fn schedule_section(scene: Scene, events: [Event]) -> Text {
   var made_at = Map<Block, Tick>()
   for event in events {
     if event.action is :made(block) { made_at[block] = event.tick }
   }
 
   var merges = List<(Int, NodeId, Block)>()
-  for node in 0..frame.slices {
-    for block in schedule.duties(frame, node) {
+  for node in 0..scene.slices {
+    for block in schedule.duties(scene, node) {
       if block.depths.length() >= 2 { merges.push((schedule.round_of(block.depths), node, block)) }
     }
   }
@@ -72,15 +72,15 @@ fn schedule_section(frame: Scene, events: [Event]) -> Text {
       "{near} over {far}",
       "{block.region}",
       tick,
-      deliveries(frame, node, block),
+      deliveries(scene, node, block),
     ])
   }
 
   "Exchange schedule\n" + unicode.format_table(rows, [:right, :right, :left, :left, :right])
 }
 
-fn deliveries(frame: Scene, node: NodeId, block: Block) -> Text {
-  schedule.inputs(frame, block)
+fn deliveries(scene: Scene, node: NodeId, block: Block) -> Text {
+  schedule.inputs(scene, block)
     .filter(share => share.owner != node)
     .map(share => "{share.block.region} from node {share.owner}")
     .join(", ")

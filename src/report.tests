@@ -10,7 +10,7 @@ import ./span { Span }
 import ./wire
 
 fn printed(setup: Setup) -> Text {
-  full_text(setup.frame, simulation.run(setup), central.assemble(setup.frame))
+  full_text(setup.scene, simulation.run(setup), central.assemble(setup.scene))
 }
 
 // The lines of a section, without its title and its column headings.
@@ -63,8 +63,8 @@ fn delivery_in(envelope: Envelope) -> Delivery? {
 
 test "the schedule expects exactly the pieces that are sent, and merges after they arrive" {
   (width, height) = each((3, 1), (13, 7))
-  frame = Scene { width, height, slices: each(2, 3, 5, 6, 7, 8, 11, 21, 40) }
-  setup = Setup { frame, loss: each(0, 20), patience: 30 }
+  scene = Scene { width, height, slices: each(2, 3, 5, 6, 7, 8, 11, 21, 40) }
+  setup = Setup { scene, loss: each(0, 20), patience: 30 }
   run = recording.record(setup)
   merges = rows_of(printed(setup), "Exchange schedule").map(row => merge_in(row))
 
@@ -86,14 +86,14 @@ test "the schedule expects exactly the pieces that are sent, and merges after th
 }
 
 test "the schedule has each merge that was done, in its round and at its tick" {
-  frame = Scene { width: 13, height: 7, slices: each(5, 8, 13) }
+  scene = Scene { width: 13, height: 7, slices: each(5, 8, 13) }
   crashes = if each(false, true) {
     [Crash { node: 1, tick: 0 }, Crash { node: 4, tick: 6 }][..]
   } else {
     []
   }
 
-  setup = Setup { frame, loss: 10, crashes }
+  setup = Setup { scene, loss: 10, crashes }
   merges = rows_of(printed(setup), "Exchange schedule").map(row => merge_in(row))
 
   done = recording.record(setup)
@@ -132,21 +132,21 @@ fn traffic_column(sent: [Envelope]) -> List<Int> {
   [sent.size, total, pieces, strips, repeats, control, by_receiver.values().max() else 0]
 }
 
-fn whole_slices(frame: Scene) -> List<Envelope> {
-  List.filled_by(frame.slices, depth => {
-    block = Block { depths: Span { start: depth, end: depth + 1 }, region: frame.pixels() }
-    Envelope { from: :node(depth), to: :display, message: :piece(Piece.render(frame, block)) }
+fn whole_slices(scene: Scene) -> List<Envelope> {
+  List.filled_by(scene.slices, depth => {
+    block = Block { depths: Span { start: depth, end: depth + 1 }, region: scene.pixels() }
+    Envelope { from: :node(depth), to: :display, message: :piece(Piece.render(scene, block)) }
   })
 }
 
 fn nearest_percent(part: Int, whole: Int) -> Text { "{(100.0 * F64(part) / F64(whole)).round()}%" }
 
 test "the traffic is that of the messages that were sent, including lost ones" {
-  frame = Scene { width: 13, height: 7, slices: each(1, 2, 5, 8, 13) }
-  crashes = List.filled(each(0, 1), Crash { node: frame.slices / 2, tick: each(0, 5) })
-  setup = Setup { frame, loss: each(0, 40), patience: 3, crashes }
+  scene = Scene { width: 13, height: 7, slices: each(1, 2, 5, 8, 13) }
+  crashes = List.filled(each(0, 1), Crash { node: scene.slices / 2, tick: each(0, 5) })
+  setup = Setup { scene, loss: each(0, 40), patience: 3, crashes }
   swap = traffic_column(recording.record(setup).sent())
-  baseline = traffic_column(whole_slices(frame))
+  baseline = traffic_column(whole_slices(scene))
 
   report = printed(setup)
   rows = rows_of(report, "Traffic")
@@ -160,9 +160,9 @@ test "the traffic is that of the messages that were sent, including lost ones" {
 }
 
 test "the recovery has a row for each departure from the plan, and adds them up" {
-  frame = Scene { width: each(3, 40), height: 2, slices: each(5, 13) }
+  scene = Scene { width: each(3, 40), height: 2, slices: each(5, 13) }
   crashes: List<Crash> = [Crash { node: 1, tick: 2 }, Crash { node: 4, tick: 5 }]
-  setup = Setup { frame, loss: each(0, 50), patience: 2, crashes }
+  setup = Setup { scene, loss: each(0, 50), patience: 2, crashes }
   events = recording.record(setup).events().filter(event => event.action is not :made(_))
   report = printed(setup)
   rows = rows_of(report, "Recovery")

@@ -1,8 +1,8 @@
 import ./pixel { Pixel }
 
-const scene = Scene { width: 100, height: 100, slices: 10 }
+const square = Scene { width: 100, height: 100, slices: 10 }
 
-fn sample_at(depth: Size, x: Size, y: Size) -> Sample { scene.sample(depth, y * 100 + x) }
+fn sample_at(depth: Size, x: Size, y: Size) -> Sample { square.sample(depth, y * 100 + x) }
 
 expect props.map(prop => prop.z).is_sorted()
 
@@ -20,14 +20,14 @@ test "every slice has both empty sky and mist" {
 }
 
 // The gray of one pixel, once all of its slices are merged.
-fn shade_of(frame: Scene, at: Size) -> u8 {
+fn shade_of(scene: Scene, at: Size) -> u8 {
   var merged = Pixel.empty()
-  for depth in 0..frame.slices { merged = merged.over(Pixel.of(frame.sample(depth, at))) }
+  for depth in 0..scene.slices { merged = merged.over(Pixel.of(scene.sample(depth, at))) }
   merged.shade()
 }
 
 fn bottom_row_shade(slices: Count, x: Size) -> u8 {
-  shade_of(Scene { ..scene, slices }, 99 * 100 + x)
+  shade_of(Scene { ..square, slices }, 99 * 100 + x)
 }
 
 test "the mist still glows, and the factory still shows, when there are many slices" {
@@ -58,10 +58,10 @@ fn unsliced_gray(x: Coordinate, y: Coordinate) -> F64 {
 // A sample has only 255ths, so each slice rounds what's in it.
 const slicing_error = 4.0
 
-fn expect_unsliced_grays(frame: Scene) {
-  for at in 0..frame.pixels().end {
-    (x, y) = (center(at % frame.width, frame.width), center(at / frame.width, frame.height))
-    expect (F64(shade_of(frame, at)) - unsliced_gray(x, y)).abs() <= slicing_error
+fn expect_unsliced_grays(scene: Scene) {
+  for at in 0..scene.pixels().end {
+    (x, y) = (center(at % scene.width, scene.width), center(at / scene.width, scene.height))
+    expect (F64(shade_of(scene, at)) - unsliced_gray(x, y)).abs() <= slicing_error
   }
 }
 

@@ -58,60 +58,60 @@ pub spec fn slot_of_member(group: Span, node: Int) -> Int {
 }
 
 // Where the picture is cut before a slot.
-pub spec fn cut(frame: Scene, group: Span, slot: Int) -> Int {
-  if group.length() == 0 { 0 } else { frame.width * frame.height * slot / group.length() }
+pub spec fn cut(scene: Scene, group: Span, slot: Int) -> Int {
+  if group.length() == 0 { 0 } else { scene.width * scene.height * slot / group.length() }
 }
 
 // A member owns the pixels from `first_owned` up to `end_of_owned`, through its group's depths.
-pub spec fn first_owned(frame: Scene, group: Span, node: Int) -> Int {
-  cut(frame, group, slot_of_member(group, node))
+pub spec fn first_owned(scene: Scene, group: Span, node: Int) -> Int {
+  cut(scene, group, slot_of_member(group, node))
 }
 
-pub spec fn end_of_owned(frame: Scene, group: Span, node: Int) -> Int {
-  cut(frame, group, slot_of_member(group, node) + 1)
+pub spec fn end_of_owned(scene: Scene, group: Span, node: Int) -> Int {
+  cut(scene, group, slot_of_member(group, node) + 1)
 }
 
-pub spec fn owns_pixel(frame: Scene, group: Span, node: Int, pixel: Int) -> Bool {
+pub spec fn owns_pixel(scene: Scene, group: Span, node: Int, pixel: Int) -> Bool {
   group.start <= node < group.end
-    and first_owned(frame, group, node) <= pixel < end_of_owned(frame, group, node)
+    and first_owned(scene, group, node) <= pixel < end_of_owned(scene, group, node)
 }
 
 // The block has pixels, and they're all the node's.
-pub spec fn owns(frame: Scene, node: Int, block: Block) -> Bool {
+pub spec fn owns(scene: Scene, node: Int, block: Block) -> Bool {
   block.region.start < block.region.end
-    and owns_pixel(frame, block.depths, node, block.region.start)
-    and owns_pixel(frame, block.depths, node, block.region.end - 1)
+    and owns_pixel(scene, block.depths, node, block.region.start)
+    and owns_pixel(scene, block.depths, node, block.region.end - 1)
 }
 
 // Each pixel of the picture has exactly one owner in each group, whatever their sizes.
-pub proof fn one_owner(frame: Scene, group: Span, pixel: Size) {
-  require group.length() > 0, pixel < frame.width * frame.height
-  claim any node in group.start..group.end { owns_pixel(frame, group, node, pixel) }
+pub proof fn one_owner(scene: Scene, group: Span, pixel: Size) {
+  require group.length() > 0, pixel < scene.width * scene.height
+  claim any node in group.start..group.end { owns_pixel(scene, group, node, pixel) }
   claim every a in group.start..group.end {
     every b in group.start..group.end {
-      if owns_pixel(frame, group, a, pixel) and owns_pixel(frame, group, b, pixel) { a == b }
+      if owns_pixel(scene, group, a, pixel) and owns_pixel(scene, group, b, pixel) { a == b }
     }
   }
 
-  spec slot = ((pixel + 1) * group.length() - 1) / (frame.width * frame.height)
-  prove owns_pixel(frame, group, member_in_slot(group, slot), pixel)
+  spec slot = ((pixel + 1) * group.length() - 1) / (scene.width * scene.height)
+  prove owns_pixel(scene, group, member_in_slot(group, slot), pixel)
   prove every a in group.start..group.end {
-    if owns_pixel(frame, group, a, pixel) { a == member_in_slot(group, slot) }
+    if owns_pixel(scene, group, a, pixel) { a == member_in_slot(group, slot) }
   } by {
     slot_leads_to_member(group, a)
-    cuts_rise(frame, group, slot_of_member(group, a) + 1, slot)
-    cuts_rise(frame, group, slot + 1, slot_of_member(group, a))
+    cuts_rise(scene, group, slot_of_member(group, a) + 1, slot)
+    cuts_rise(scene, group, slot + 1, slot_of_member(group, a))
   }
 }
 
 // A member's region is inside the picture, and is less than a pixel from an even share of it.
-pub proof fn shares_are_even(frame: Scene, group: Span, node: NodeId) {
+pub proof fn shares_are_even(scene: Scene, group: Span, node: NodeId) {
   require group.has(node)
 
-  spec (first, end) = (first_owned(frame, group, node), end_of_owned(frame, group, node))
-  claim 0 <= first <= end <= frame.width * frame.height
+  spec (first, end) = (first_owned(scene, group, node), end_of_owned(scene, group, node))
+  claim 0 <= first <= end <= scene.width * scene.height
   claim -group.length()
-    < (end - first) * group.length() - frame.width * frame.height
+    < (end - first) * group.length() - scene.width * scene.height
     < group.length()
 }
 
@@ -125,14 +125,14 @@ fn owner_of_slot(group: Span, slot: Size) -> NodeId {
   owner_of_slot(if slot % 2 == 0 { near } else { far }, slot / 2)
 }
 
-fn slot_start(frame: Scene, group: Span, slot: Size) -> Size {
-  claim result == cut(frame, group, slot)
+fn slot_start(scene: Scene, group: Span, slot: Size) -> Size {
+  claim result == cut(scene, group, slot)
 
-  frame.pixels().end * slot / group.length()
+  scene.pixels().end * slot / group.length()
 }
 
-fn slot_of_pixel(frame: Scene, group: Span, pixel: Size) -> Size {
-  ((pixel + 1) * group.length() - 1) / frame.pixels().end
+fn slot_of_pixel(scene: Scene, group: Span, pixel: Size) -> Size {
+  ((pixel + 1) * group.length() - 1) / scene.pixels().end
 }
 
 // The regions follow each other from `start` to `end`, with no gap and no overlap.
@@ -153,8 +153,8 @@ pub spec fn includes(parts: [Share], block: Block) -> Bool {
 }
 
 // Divides a block of a group's depths among its owners, in the order of their regions.
-pub fn shares(frame: Scene, block: Block) -> List<Share> {
-  require frame.pixels().contains(block.region), block.depths.length() > 0
+pub fn shares(scene: Scene, block: Block) -> List<Share> {
+  require scene.pixels().contains(block.region), block.depths.length() > 0
 
   // Each pixel of the block is expected once, and from its owner.
   claim divides(result, block.region.start, block.region.end)
@@ -162,14 +162,14 @@ pub fn shares(frame: Scene, block: Block) -> List<Share> {
   claim every share in result {
     share.block.depths == block.depths
       and block.region.contains(share.block.region)
-      and owns(frame, share.owner, share.block)
+      and owns(scene, share.owner, share.block)
   }
 
   group = block.depths
   var found = List<Share>(), start = block.region.start
   while start < block.region.end {
-    slot = slot_of_pixel(frame, group, start)
-    end = min(slot_start(frame, group, slot + 1), block.region.end)
+    slot = slot_of_pixel(scene, group, start)
+    end = min(slot_start(scene, group, slot + 1), block.region.end)
     region = Span { start, end }
     found.push(Share { owner: owner_of_slot(group, slot), block: Block { depths: group, region } })
     start = end
@@ -179,57 +179,57 @@ pub fn shares(frame: Scene, block: Block) -> List<Share> {
 }
 
 // Whether the node is in one of the schedule's groups, and owns any pixels there.
-pub spec fn has_duty_in(frame: Scene, node: NodeId, group: Span) -> Bool {
-  is_group_of(frame.depths(), group)
+pub spec fn has_duty_in(scene: Scene, node: NodeId, group: Span) -> Bool {
+  is_group_of(scene.depths(), group)
     and group.has(node)
-    and first_owned(frame, group, node) < end_of_owned(frame, group, node)
+    and first_owned(scene, group, node) < end_of_owned(scene, group, node)
 }
 
 // Whether the block is all that the node owns in such a group.
-pub spec fn is_duty(frame: Scene, node: NodeId, block: Block) -> Bool {
-  has_duty_in(frame, node, block.depths)
-    and block.region.start == first_owned(frame, block.depths, node)
-    and block.region.end == end_of_owned(frame, block.depths, node)
+pub spec fn is_duty(scene: Scene, node: NodeId, block: Block) -> Bool {
+  has_duty_in(scene, node, block.depths)
+    and block.region.start == first_owned(scene, block.depths, node)
+    and block.region.end == end_of_owned(scene, block.depths, node)
 }
 
 // The blocks that a node owns, from its own slice to its strip of the finished picture. A group
 // that has more members than there are pixels has nothing for some of them.
-pub fn duties(frame: Scene, node: NodeId) -> List<Block> {
-  require frame.depths().has(node)
+pub fn duties(scene: Scene, node: NodeId) -> List<Block> {
+  require scene.depths().has(node)
 
   // A node takes on all that it owns and nothing else, in one block for each of its groups.
-  claim every block in result { is_duty(frame, node, block) }
+  claim every block in result { is_duty(scene, node, block) }
   claim every group: Span {
-    if has_duty_in(frame, node, group) {
+    if has_duty_in(scene, node, group) {
       any block in result { block.depths == group }
     }
   }
 
   claim every i in 1..result.size { result[i - 1].depths.length() < result[i].depths.length() }
 
-  var groups: List<Span> = [frame.depths()]
+  var groups: List<Span> = [scene.depths()]
   while groups[0].length() >= 2 {
-    invariant every group in groups { group.has(node) and is_group_of(frame.depths(), group) }
+    invariant every group in groups { group.has(node) and is_group_of(scene.depths(), group) }
     invariant every i in 1..groups.size { is_half_of(groups[i], groups[i - 1]) }
     invariant every group: Span {
-      if is_group_of(frame.depths(), group) and group.has(node) {
+      if is_group_of(scene.depths(), group) and group.has(node) {
         groups.has(group) or is_group_of(groups[0], group)
       }
     }
 
     (near, far) = halves(groups[0])
-    proof halves_are_groups(frame.depths(), groups[0])
+    proof halves_are_groups(scene.depths(), groups[0])
     groups.insert(0, if near.has(node) { near } else { far })
   }
 
   var blocks = List<Block>(), slot = 0
   for i, group in groups {
     invariant slot == if i == 0 { 0 } else { slot_of_member(groups[i - 1], node) }
-    invariant every block in blocks { is_duty(frame, node, block) }
+    invariant every block in blocks { is_duty(scene, node, block) }
     invariant every block in blocks { i > 0 and block.depths.length() <= groups[i - 1].length() }
 
     invariant every done in groups[..i] {
-      if has_duty_in(frame, node, done) {
+      if has_duty_in(scene, node, done) {
         any block in blocks { block.depths == done }
       }
     }
@@ -238,7 +238,7 @@ pub fn duties(frame: Scene, node: NodeId) -> List<Block> {
       slot = 2 * slot + (if groups[i - 1].start == group.start { 0 } else { 1 })
     }
 
-    region = Span { start: slot_start(frame, group, slot), end: slot_start(frame, group, slot + 1) }
+    region = Span { start: slot_start(scene, group, slot), end: slot_start(scene, group, slot + 1) }
     if region.length() > 0 { blocks.push(Block { depths: group, region }) }
   }
 
@@ -246,11 +246,11 @@ pub fn duties(frame: Scene, node: NodeId) -> List<Block> {
 }
 
 // The shares that have to be merged to make a block: the nearer half's, and then the farther's.
-pub fn inputs(frame: Scene, block: Block) -> List<Share> {
+pub fn inputs(scene: Scene, block: Block) -> List<Share> {
   claim every share in result {
     is_half_of(block.depths, share.block.depths)
       and block.region.contains(share.block.region)
-      and owns(frame, share.owner, share.block)
+      and owns(scene, share.owner, share.block)
   }
 
   claim if block.depths.length() >= 2 {
@@ -260,5 +260,5 @@ pub fn inputs(frame: Scene, block: Block) -> List<Share> {
 
   if block.depths.length() < 2 { return [] }
   (near, far) = halves(block.depths)
-  shares(frame, Block { ..block, depths: near }) + shares(frame, Block { ..block, depths: far })
+  shares(scene, Block { ..block, depths: near }) + shares(scene, Block { ..block, depths: far })
 }

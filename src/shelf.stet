@@ -6,9 +6,9 @@ import ./span { Block, Span }
 
 // Each list is in the order of its regions, and none of those is inside another. A node that stands
 // in for thousands of others has lists that are too long to scan.
-pub type Shelf { pub readonly frame: Scene, by_depths: Map<Span, List<Piece>> }
+pub type Shelf { pub readonly scene: Scene, by_depths: Map<Span, List<Piece>> }
   claim every depths, pieces in @by_depths {
-    is_in_order(pieces) and all_fit(pieces, @frame, depths)
+    is_in_order(pieces) and all_fit(pieces, @scene, depths)
   }
 
 spec fn is_in_order(pieces: [Piece]) -> Bool {
@@ -20,8 +20,8 @@ spec fn is_in_order(pieces: [Piece]) -> Bool {
   }
 }
 
-spec fn all_fit(pieces: [Piece], frame: Scene, depths: Span) -> Bool {
-  every piece in pieces { piece.scene == frame and piece.block.depths == depths }
+spec fn all_fit(pieces: [Piece], scene: Scene, depths: Span) -> Bool {
+  every piece in pieces { piece.scene == scene and piece.block.depths == depths }
 }
 
 spec fn any_has(pieces: [Piece], pixel: Int) -> Bool {
@@ -38,7 +38,7 @@ pub spec fn Shelf.covers(self, block: Block) -> Bool {
 }
 
 pub spec fn Shelf.has_all_of(self, earlier: Shelf) -> Bool {
-  @frame == earlier.frame and every depths: Span {
+  @scene == earlier.scene and every depths: Span {
     every pixel: Size {
       if earlier.holds(depths, pixel) { @holds(depths, pixel) }
     }
@@ -54,12 +54,12 @@ pub spec fn Shelf.is_same_beyond(self, earlier: Shelf, slices: Int) -> Bool {
   }
 }
 
-pub fn Shelf.new(frame: Scene) -> Shelf { Shelf { frame, by_depths: Map() } }
+pub fn Shelf.new(scene: Scene) -> Shelf { Shelf { scene, by_depths: Map() } }
 
 // A second copy of something that's already here is dropped.
 pub fn Shelf.put(edit self, take piece: Piece) {
-  require piece.scene == @frame
-  claim @frame == old @frame
+  require piece.scene == @scene
+  claim @scene == old @scene
 
   // The shelf gains the piece's pixels, and loses none.
   claim every depths: Span {
@@ -103,7 +103,7 @@ fn insert_in_order(edit pieces: List<Piece>, take piece: Piece) {
 fn Shelf.find(self, depths: Span, pixel: Int) -> read Piece? {
   claim (result is not none) == @holds(depths, pixel)
   claim if result is some(piece) {
-    piece.scene == @frame and piece.block.depths == depths and piece.block.region.has(pixel)
+    piece.scene == @scene and piece.block.depths == depths and piece.block.region.has(pixel)
   }
 
   claim if result is some(piece) { @covers(piece.block) }
@@ -132,7 +132,7 @@ pub fn Shelf.get(self, block: Block) -> Piece {
   proved require @covers(block)
   claim never panics
   claim terminates
-  claim result.scene == @frame and result.block == block
+  claim result.scene == @scene and result.block == block
 
   var whole = @first_part(block)
   while whole.block.region.end < block.region.end {

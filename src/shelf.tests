@@ -1,4 +1,4 @@
-const frame = Scene { width: 4, height: 3, slices: 2 }
+const two_slices = Scene { width: 4, height: 3, slices: 2 }
 
 type Edge = Int where 0 <= it <= 11
 
@@ -15,8 +15,8 @@ test "overlapping pieces in any order make up just the blocks that they cover" (
   last: Edge,
 ) {
   blocks = stored.map(((a, b)) => block_between(1, a, b))
-  var held = Shelf.new(frame)
-  for block in blocks { held.put(Piece.render(frame, block)) }
+  var held = Shelf.new(two_slices)
+  for block in blocks { held.put(Piece.render(two_slices, block)) }
 
   wanted = block_between(1, first, last)
   var is_covered = true
@@ -25,20 +25,20 @@ test "overlapping pieces in any order make up just the blocks that they cover" (
   }
 
   expect held.has(wanted) == is_covered
-  if is_covered { expect held.get(wanted) == Piece.render(frame, wanted) }
+  if is_covered { expect held.get(wanted) == Piece.render(two_slices, wanted) }
   expect not held.has(block_between(0, first, last))
 }
 
 test "a merged piece doesn't stand in for one of its slices" {
   near = block_between(0, 0, 11)
-  var held = Shelf.new(frame)
-  held.put(Piece.render(frame, near).over(Piece.render(frame, block_between(1, 0, 11))))
+  var held = Shelf.new(two_slices)
+  held.put(Piece.render(two_slices, near).over(Piece.render(two_slices, block_between(1, 0, 11))))
   expect not held.has(near)
 }
 
 test "a duplicate is kept once" {
   block = block_between(0, 2, 5)
-  var held = Shelf.new(frame)
-  for _ in 0..2 { held.put(Piece.render(frame, block)) }
+  var held = Shelf.new(two_slices)
+  for _ in 0..2 { held.put(Piece.render(two_slices, block)) }
   expect held.blocks() == [block]
 }

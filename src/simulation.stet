@@ -13,12 +13,12 @@ import ./traffic { Traffic }
 import ./turn { Event, Turn }
 
 pub data Setup {
-  frame: Scene,
+  scene: Scene,
   seed: Int = 1,
   loss: LossPercent = 0,
   patience: Patience = default_patience,
   crashes: List<Crash> = [],
-} where crashes.all(crash => crash.node < frame.slices)
+} where crashes.all(crash => crash.node < scene.slices)
 
 // There's no picture if every node crashed before it was finished.
 pub data Outcome { picture: Strip?, last_tick: Tick, events: List<Event>, traffic: Traffic }
@@ -44,12 +44,12 @@ spec fn crashes_by(crashes: [Crash], node: Int, tick: Int) -> Bool {
 fn Farm.new(setup: Setup) -> Farm {
   Farm {
     nodes: List.filled_by(
-      setup.frame.slices,
-      id => some(Node.new(setup.frame, id, setup.patience)),
+      setup.scene.slices,
+      id => some(Node.new(setup.scene, id, setup.patience)),
     ),
     crashes: setup.crashes,
     last_crash: 0,
-    display: Display.new(setup.frame, setup.patience),
+    display: Display.new(setup.scene, setup.patience),
     network: Network.new(setup.seed, setup.loss),
     events: [],
     traffic: Traffic.new(),
@@ -100,28 +100,28 @@ pub fn run(setup: Setup) -> Outcome {
   // Whatever is lost and whoever crashes, a picture that comes out is whole, and each of its pixels
   // is what a single machine gets from taking every slice once, in depth order.
   claim if result.picture is some(picture) {
-    picture.shades.size == setup.frame.width * setup.frame.height
+    picture.shades.size == setup.scene.width * setup.scene.height
       and every i, shade in picture.shades {
-        shade == in_depth_order(setup.frame, i, 0, setup.frame.slices).shade()
+        shade == in_depth_order(setup.scene, i, 0, setup.scene.slices).shade()
       }
   }
 
   // For a shot, that's the exact composite of all its layers, however many nodes share them.
-  claim if result.picture is some(picture) and setup.frame.shot is some(shot) {
+  claim if result.picture is some(picture) and setup.scene.shot is some(shot) {
     every i, shade in picture.shades {
-      shade == composite(shot.layers, i % setup.frame.width, i / setup.frame.width).shade()
+      shade == composite(shot.layers, i % setup.scene.width, i / setup.scene.width).shade()
     }
   }
 
   // A run only ends without a picture if every node has crashed, and their last messages have had
   // time to arrive. That a run does end is only tested.
   claim if result.picture is none {
-    every node in 0..setup.frame.slices {
+    every node in 0..setup.scene.slices {
       crashes_by(setup.crashes, node, result.last_tick - max_delay)
     }
   }
 
-  proof slices_make_the_shot(setup.frame)
+  proof slices_make_the_shot(setup.scene)
   var farm = Farm.new(setup), now: Tick = 0
   loop {
     farm.step(now)

@@ -77,7 +77,7 @@ fn painted(cards: [Card]) -> List<u8> {
 }
 
 fn expect_run_agrees(cards: [Card], built_in: Setup) {
-  setup = Setup { ..built_in, frame: Scene.of_shot(shot_of(cards), built_in.frame.slices) }
+  setup = Setup { ..built_in, scene: Scene.of_shot(shot_of(cards), built_in.scene.slices) }
   outcome = simulation.run(setup)
   expect outcome.picture?.shades == painted(cards)
 
@@ -97,8 +97,8 @@ test "a shot has the model's picture and traffic, and the built-in scene's event
   crashes = planned
     .map(((node, tick)) => Crash { node: node % nodes, tick })
     .filter(crash => crash.node != seed % nodes)  // One node survives.
-  frame = Scene { width: frame_width, height: frame_height, slices: nodes }
-  expect_run_agrees(cards, Setup { frame, seed, loss, patience: 2, crashes })
+  scene = Scene { width: frame_width, height: frame_height, slices: nodes }
+  expect_run_agrees(cards, Setup { scene, seed, loss, patience: 2, crashes })
 }
 
 test "faint layers behind a dark one add up the same, however they are sliced" {
@@ -112,8 +112,8 @@ test "faint layers behind a dark one add up the same, however they are sliced" {
     Card { image: :premultiplied([sample; 6]), left: i % 2, top: i % 3 - 1 }
   })
 
-  frame = Scene { width: frame_width, height: frame_height, slices: each(1..=15) }
-  expect_run_agrees(cards, Setup { frame })
+  scene = Scene { width: frame_width, height: frame_height, slices: each(1..=15) }
+  expect_run_agrees(cards, Setup { scene })
 }
 
 fn with_card(cards: [Card], at: Size, image: CardImage) -> List<Card> {
@@ -123,7 +123,7 @@ fn with_card(cards: [Card], at: Size, image: CardImage) -> List<Card> {
 }
 
 fn picture_of(cards: [Card], nodes: FewNodes) -> List<u8> {
-  outcome = simulation.run(Setup { frame: Scene.of_shot(shot_of(cards), nodes) })
+  outcome = simulation.run(Setup { scene: Scene.of_shot(shot_of(cards), nodes) })
   outcome.picture?.shades else panic("nobody crashed")
 }
 
@@ -145,10 +145,10 @@ test "among any others, a straight layer looks like an ordinary one that adds th
 
 test "a straight layer's numbers are sent as two bytes each, and not where its matte is 0" {
   paints = [dab(200, 1), dab(200, 51), dab(200, 0), dab(200, 255), dab(200, 7), dab(200, 0)]
-  frame = Scene.of_shot(shot_of([Card { image: :straight(paints), left: 0, top: 0 }]), 1)
+  scene = Scene.of_shot(shot_of([Card { image: :straight(paints), left: 0, top: 0 }]), 1)
 
   // There's a header, and then two runs of two pixels.
-  expect central.assemble(frame).traffic.total_bytes() == 16 + 2 * (4 + 2 * (2 + 2))
+  expect central.assemble(scene).traffic.total_bytes() == 16 + 2 * (4 + 2 * (2 + 2))
 }
 
 test "any region of a wide frame has the layers that reach each pixel, wherever it's halved" (

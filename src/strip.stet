@@ -62,7 +62,7 @@ pub fn Strip.image(self) -> Image {
 // From dark to light.
 const glyphs = " .:-=+*#%@"
 
-// Draws the whole picture in a frame.
+// Draws the whole picture inside a border.
 pub fn Strip.drawing(self) -> Text {
   require @region == @scene.pixels()
 

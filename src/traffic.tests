@@ -5,13 +5,13 @@ import ./span { Span }
 import ./strip { Strip }
 import ./wire
 
-// The top row of this frame begins with empty sky, and its bottom row has mist in both slices.
-const frame = Scene { width: 10, height: 20, slices: 2 }
+// The top row of this scene begins with empty sky, and its bottom row has mist in both slices.
+const misty = Scene { width: 10, height: 20, slices: 2 }
 const sky = Span { start: 0, end: 1 }
 const ground = Span { start: 190, end: 200 }
 
 fn slice(depth: Size, region: Span) -> Piece {
-  Piece.render(frame, Block { depths: Span { start: depth, end: depth + 1 }, region })
+  Piece.render(misty, Block { depths: Span { start: depth, end: depth + 1 }, region })
 }
 
 test "an empty region costs only a header, and exact numbers grow as slices are merged" {

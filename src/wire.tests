@@ -13,31 +13,31 @@ fn number_bytes(factors: Int) -> Int {
   (scale.bit_length() + 7) / 8
 }
 
-fn samples_at(frame: Scene, block: Block, pixel: Size) -> List<Texel> {
+fn samples_at(scene: Scene, block: Block, pixel: Size) -> List<Texel> {
   (near, far) = (block.depths.start, block.depths.end)
-  shot = frame.shot
-    else return List.filled_by(far - near, i => Texel.premultiplied(frame.sample(near + i, pixel)))
+  shot = scene.shot
+    else return List.filled_by(far - near, i => Texel.premultiplied(scene.sample(near + i, pixel)))
 
   count = shot.layers.size
-  shot.layers[near * count / frame.slices..far * count / frame.slices].map(
-    layer => layer.sample(pixel % frame.width, pixel / frame.width)
+  shot.layers[near * count / scene.slices..far * count / scene.slices].map(
+    layer => layer.sample(pixel % scene.width, pixel / scene.width)
   )
 }
 
 // How many times 255 goes into the pixel's scale. A straight fill and its matte are both in 255ths.
-fn factors_at(frame: Scene, block: Block, pixel: Size) -> Int {
-  samples_at(frame, block, pixel).sum(texel => match texel {
+fn factors_at(scene: Scene, block: Block, pixel: Size) -> Int {
+  samples_at(scene, block, pixel).sum(texel => match texel {
     :outside => 0
     :premultiplied(sample) => if sample.opacity > 0 { 1 } else { 0 }
     :straight(paint) => if paint.opacity > 0 { 2 } else { 0 }
   })
 }
 
-fn block_bytes(frame: Scene, block: Block) -> Int {
+fn block_bytes(scene: Scene, block: Block) -> Int {
   counts =
-    List.filled_by(block.region.length(), i => factors_at(frame, block, block.region.start + i))
+    List.filled_by(block.region.length(), i => factors_at(scene, block, block.region.start + i))
 
-  is_one_layer = block.depths.length() == 1 and samples_at(frame, block, 0).size <= 1
+  is_one_layer = block.depths.length() == 1 and samples_at(scene, block, 0).size <= 1
   var total = 0
   for run in counts.split_where(factors => factors == 0) {
     if not run.is_empty() { total += 4 }

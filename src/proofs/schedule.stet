@@ -24,8 +24,8 @@ proof fn slot_leads_to_member(group: Span, node: Int) {
   }
 }
 
-proof fn cuts_rise(frame: Scene, group: Span, earlier: Int, later: Int) {
-  claim if 0 <= earlier <= later { cut(frame, group, earlier) <= cut(frame, group, later) }
+proof fn cuts_rise(scene: Scene, group: Span, earlier: Int, later: Int) {
+  claim if 0 <= earlier <= later { cut(scene, group, earlier) <= cut(scene, group, later) }
 }
 
 proof fn halves_are_groups(whole: Span, group: Span) {
