@@ -27,8 +27,8 @@ test "a piece can be cut anywhere and joined again" {
 
 // Sparks of 8x8 in an HD frame, each with a node of its own.
 fn sparks(count: Count) -> Scene {
-  samples = List.filled(64, Texel.premultiplied(Sample { light: 40, opacity: 40 }))
-  cutout = Frozen.of(Cutout { width: 8, height: 8, samples })
+  texels = List.filled(64, Texel.premultiplied(Sample { light: 40, opacity: 40 }))
+  cutout = Frozen.of(Cutout { width: 8, height: 8, texels })
   layers = List.filled_by(count, i => Frozen.of(Layer {
     distance: Distance.read("{i}") else panic("it's a distance"),
     fill_name: "spark",

@@ -25,7 +25,7 @@ pub data Sample { light: u8, opacity: u8 } where light <= opacity
 
 // The stage is 1,000 units wide, high and deep, whatever the size of the picture.
 type Coordinate = Int where 0 <= it < 1000
-type Distance = Int where 0 <= it <= 1000
+type Plane = Int where 0 <= it <= 1000  // A cut across the stage, this far from its front.
 type Radius = Int where 1 <= it <= 1000
 type Shape = box | disc | puff
 
@@ -85,8 +85,8 @@ fn Prop.sample(self, x: Coordinate, y: Coordinate) -> Sample {
 
 // Mist lies along the ground, in veils that are evenly spaced from the front of the stage to the
 // back, with one more for each unit below its top. They stay where they are however the stage is
-// sliced. This is those between two distances.
-fn mist(y: Coordinate, near: Distance, far: Distance) -> Sample {
+// sliced. This is those between two planes.
+fn mist(y: Coordinate, near: Plane, far: Plane) -> Sample {
   in_all = max(y - mist_top, 0)
   (first, end) = (in_all * near / 1000, in_all * far / 1000)
   veils = end - first
@@ -133,7 +133,7 @@ pub fn Scene.sample(self, depth: Size, pixel: Size) -> Sample {
 }
 
 // Where a slice begins, and the one before it ends.
-fn Scene.front_of(self, depth: Size) -> Distance {
+fn Scene.front_of(self, depth: Size) -> Plane {
   require depth <= @slices
 
   (depth * 1000).ceil_div(@slices)

@@ -4,8 +4,8 @@ import ./scene { Count }
 import ./texel { Texel }
 
 // A fill together with its matte, row by row.
-pub data Cutout { width: Size, height: Size, samples: List<Texel> }
-  where samples.size == width * height
+pub data Cutout { width: Size, height: Size, texels: List<Texel> }
+  where texels.size == width * height
 
 // Many layers may share one cutout.
 pub data Layer { distance: Distance, fill_name: Text, cutout: Frozen<Cutout>, left: Int, top: Int }
@@ -15,11 +15,11 @@ pub fn Layer.has_row(self, y: Size) -> Bool { y - @cutout.height < @top <= y }
 pub fn Layer.has_column(self, x: Size) -> Bool { x - @cutout.width < @left <= x }
 
 // Where its image doesn't reach, a layer is empty.
-pub fn Layer.sample(self, x: Size, y: Size) -> Texel {
+pub fn Layer.texel_at(self, x: Size, y: Size) -> Texel {
   claim never panics
 
   if not (@has_column(x) and @has_row(y)) { return :outside }
-  @cutout.samples[(y - @top) * @cutout.width + (x - @left)]
+  @cutout.texels[(y - @top) * @cutout.width + (x - @left)]
 }
 
 // Rendering picks layers out over and over, so they're frozen to be cheap to copy.

@@ -1,12 +1,12 @@
 import ./scene { Sample }
 
 fn placed(left: Int, top: Int) -> Layer {
-  samples = List.filled_by(6, i => Texel.premultiplied(Sample { light: u8(i + 1), opacity: 9 }))
+  texels = List.filled_by(6, i => Texel.premultiplied(Sample { light: u8(i + 1), opacity: 9 }))
   distance = Distance.read("1") else panic("it's a distance")
   Layer {
     distance,
     fill_name: "a",
-    cutout: Frozen.of(Cutout { width: 3, height: 2, samples }),
+    cutout: Frozen.of(Cutout { width: 3, height: 2, texels }),
     left,
     top,
   }
@@ -24,7 +24,7 @@ fn light_of(texel: Texel) -> u8 {
 fn lights(left: Int, top: Int) -> Text {
   layer = placed(left, top)
   List
-    .filled_by(3, y => List.filled_by(4, x => "{light_of(layer.sample(x, y))}").join(""))
+    .filled_by(3, y => List.filled_by(4, x => "{light_of(layer.texel_at(x, y))}").join(""))
     .join(" ")
 }
 

@@ -74,10 +74,10 @@ fn read_cutout(folder: Str, line: LayerLine) -> Cutout {
     }
   }
 
-  var samples = List<Texel>()
+  var texels = List<Texel>()
   for i, gray in fill.grays {
     opacity = matte.grays[i]
-    samples.push(match line.kind {
+    texels.push(match line.kind {
       :straight => :straight(Paint { gray, opacity })
       :layer if gray <= opacity => :premultiplied(Sample { light: gray, opacity })
       :layer => {
@@ -87,7 +87,7 @@ fn read_cutout(folder: Str, line: LayerLine) -> Cutout {
     })
   }
 
-  Cutout { width, height, samples }
+  Cutout { width, height, texels }
 }
 
 // What the lines so far have said.

@@ -26,13 +26,13 @@ test "layers are read with their places, and sorted by distance" {
   expect (found.width, found.height) == (6, 65_535)
   expect found.layers.map(layer => "{layer.fill_name} {layer.left} {layer.top}")
     == ["./m 0 0", "a -2 7"]
-  expect found.layers[1].cutout.samples[0] == :premultiplied(Sample { light: 10, opacity: 30 })
+  expect found.layers[1].cutout.texels[0] == :premultiplied(Sample { light: 10, opacity: 30 })
 }
 
 test "an image may be any distance outside the frame" {
   far = "9".repeat(30)
   place = each("{far} 0", "0 -{far}")
-  expect shot_of("frame 2 2\nlayer 1 a m {place}").layers[0].sample(0, 0) == :outside
+  expect shot_of("frame 2 2\nlayer 1 a m {place}").layers[0].texel_at(0, 0) == :outside
 }
 
 fn fault_in(contents: Str) -> Text {
@@ -88,7 +88,7 @@ test "a straight line needs a frame before it, and no other word is taken for it
 
 test "both kinds of line may name the same images, in either order" {
   lines = each("layer 1 a m\nstraight 2 a m", "straight 2 a m\nlayer 1 a m")
-  expect shot_of("frame 2 2\n{lines}").layers.map(layer => layer.sample(0, 0)) == [
+  expect shot_of("frame 2 2\n{lines}").layers.map(layer => layer.texel_at(0, 0)) == [
     Texel.premultiplied(Sample { light: 10, opacity: 30 }),
     Texel.straight(Paint { gray: 10, opacity: 30 }),
   ]

@@ -13,7 +13,7 @@ pub spec fn composite(layers: [Frozen<Layer>], x: Size, y: Size) -> Fractions {
   claim result.light + result.through <= result.scale
 
   last = layers.last() else return nothing()
-  composite(layers[..layers.size - 1], x, y).over(fractions_of_texel(last.sample(x, y)))
+  composite(layers[..layers.size - 1], x, y).over(fractions_of_texel(last.texel_at(x, y)))
 }
 
 // A straight layer looks the same as an ordinary one that adds the same light through the same
@@ -27,7 +27,7 @@ pub proof fn only_light_and_matte_show(a: [Frozen<Layer>], b: [Frozen<Layer>], x
 }
 
 pub spec fn are_alike(a: [Frozen<Layer>], b: [Frozen<Layer>], x: Size, y: Size) -> Bool {
-  a.size == b.size and every i in 0..a.size { a[i].sample(x, y).is_like(b[i].sample(x, y)) }
+  a.size == b.size and every i in 0..a.size { a[i].texel_at(x, y).is_like(b[i].texel_at(x, y)) }
 }
 
 // Merging by halves keeps most of the numbers short, however deep the stack is.
@@ -37,7 +37,7 @@ fn pixel_at(layers: [Frozen<Layer>], x: Size, y: Size) -> Pixel {
   claim result.value() == composite(layers, x, y)
 
   if layers.is_empty() { return Pixel.empty() }
-  if layers.size == 1 { return Pixel.of_texel(layers[0].sample(x, y)) }
+  if layers.size == 1 { return Pixel.of_texel(layers[0].texel_at(x, y)) }
   middle = layers.size / 2
   proof stack_splits(layers, middle, x, y)
   pixel_at(layers[..middle], x, y).over(pixel_at(layers[middle..], x, y))
@@ -93,7 +93,7 @@ fn by_column(layers: [Frozen<Layer>], columns: Span) -> List<List<Frozen<Layer>>
   stacks
 }
 
-fn paint_row(edit pixels: Sparse, layers: [Frozen<Layer>], width: Count, region: Span) {
+fn render_row(edit pixels: Sparse, layers: [Frozen<Layer>], width: Count, region: Span) {
   proved require region.start % width + region.length() <= width
   proved require every layer in layers { layer.has_row(region.start / width) }
   proved require every place in pixels.places { place < region.start }
@@ -119,7 +119,7 @@ fn paint_row(edit pixels: Sparse, layers: [Frozen<Layer>], width: Count, region:
 
 // A slice may have thousands of small layers, few of which reach any one place. So the region is
 // halved, by rows and then by columns, until a part is small, or each layer fills it or misses it.
-fn paint(edit pixels: Sparse, layers: [Frozen<Layer>], width: Count, region: Span) {
+fn render_region(edit pixels: Sparse, layers: [Frozen<Layer>], width: Count, region: Span) {
   proved require every place in pixels.places { place < region.start }
   claim every place in pixels.places { (old pixels).places.has(place) or region.has(place) }
   claim every at in 0..region.start { pixels.at(at) == (old pixels).at(at) }
@@ -146,7 +146,7 @@ fn paint(edit pixels: Sparse, layers: [Frozen<Layer>], width: Count, region: Spa
   }
 
   if window.rows.length() == 1 and region.length() <= short_row and reaching.size <= few_layers {
-    paint_row(edit pixels, reaching, width, region)
+    render_row(edit pixels, reaching, width, region)
     return
   }
 
@@ -156,8 +156,8 @@ fn paint(edit pixels: Sparse, layers: [Frozen<Layer>], width: Count, region: Spa
     region.start + region.length() / 2
   }
 
-  paint(edit pixels, reaching, width, Span { ..region, end: middle })
-  paint(edit pixels, reaching, width, Span { ..region, start: middle })
+  render_region(edit pixels, reaching, width, Span { ..region, end: middle })
+  render_region(edit pixels, reaching, width, Span { ..region, start: middle })
 }
 
 // Renders a region of a frame that's `width` pixels wide.
@@ -168,6 +168,6 @@ pub fn render(layers: [Frozen<Layer>], width: Count, region: Span) -> Sparse {
   }
 
   var pixels = Sparse.new()
-  paint(edit pixels, layers, width, region)
+  render_region(edit pixels, layers, width, region)
   pixels
 }

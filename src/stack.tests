@@ -38,7 +38,7 @@ fn shot_of(cards: [Card]) -> Shot {
     layers.push(Frozen.of(Layer {
       distance: Distance.read("{i}") else panic("it's a distance"),
       fill_name: "card",
-      cutout: Frozen.of(Cutout { width: 3, height: 2, samples: card.texels() }),
+      cutout: Frozen.of(Cutout { width: 3, height: 2, texels: card.texels() }),
       left: card.left,
       top: card.top,
     }))
@@ -166,7 +166,7 @@ test "any region of a wide frame has the layers that reach each pixel, wherever 
   for at in region.start..region.end {
     var pixel = Pixel.empty()
     for layer in layers {
-      pixel = pixel.over(Pixel.of_texel(layer.sample(at % width, at / width)))
+      pixel = pixel.over(Pixel.of_texel(layer.texel_at(at % width, at / width)))
     }
 
     expected.push(at, pixel)

@@ -42,7 +42,7 @@ test "the length of a number takes a second byte from 128 bytes on" {
   expect bytes_of(:piece(piece)) == 16 + 4 + bytes
 }
 
-test "a piece's size agrees with a count of its samples, through gaps and long numbers" {
+test "a piece's size agrees with a count of its texels, through gaps and long numbers" {
   deep = Scene { width: 9, height: 9, slices: each(7, 140) }
   depths = Span { start: each(0, 5), end: each(6, deep.slices) }
   region = Span { start: each(0, 17), end: each(17, 20, 81) }

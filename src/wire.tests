@@ -1,4 +1,4 @@
-// A slow model of how large a message is. For a piece it counts the scene's samples, and never
+// A slow model of how large a message is. For a piece it counts the scene's texels, and never
 // looks at the pixels that the message holds.
 import big { Nat }
 import ./message { Message }
@@ -13,20 +13,20 @@ fn number_bytes(factors: Int) -> Int {
   (scale.bit_length() + 7) / 8
 }
 
-fn samples_at(scene: Scene, block: Block, pixel: Size) -> List<Texel> {
+fn texels_at(scene: Scene, block: Block, pixel: Size) -> List<Texel> {
   (near, far) = (block.depths.start, block.depths.end)
   shot = scene.shot
     else return List.filled_by(far - near, i => Texel.premultiplied(scene.sample(near + i, pixel)))
 
   count = shot.layers.size
   shot.layers[near * count / scene.slices..far * count / scene.slices].map(
-    layer => layer.sample(pixel % scene.width, pixel / scene.width)
+    layer => layer.texel_at(pixel % scene.width, pixel / scene.width)
   )
 }
 
 // How many times 255 goes into the pixel's scale. A straight fill and its matte are both in 255ths.
 fn factors_at(scene: Scene, block: Block, pixel: Size) -> Int {
-  samples_at(scene, block, pixel).sum(texel => match texel {
+  texels_at(scene, block, pixel).sum(texel => match texel {
     :outside => 0
     :premultiplied(sample) => if sample.opacity > 0 { 1 } else { 0 }
     :straight(paint) => if paint.opacity > 0 { 2 } else { 0 }
@@ -37,7 +37,7 @@ fn block_bytes(scene: Scene, block: Block) -> Int {
   counts =
     List.filled_by(block.region.length(), i => factors_at(scene, block, block.region.start + i))
 
-  is_one_layer = block.depths.length() == 1 and samples_at(scene, block, 0).size <= 1
+  is_one_layer = block.depths.length() == 1 and texels_at(scene, block, 0).size <= 1
   var total = 0
   for run in counts.split_where(factors => factors == 0) {
     if not run.is_empty() { total += 4 }

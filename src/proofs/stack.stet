@@ -15,7 +15,7 @@ proof fn stack_splits(layers: [Frozen<Layer>], middle: Int, x: Size, y: Size) {
     grouping_is_free(
       composite(rest[..middle], x, y),
       composite(rest[middle..], x, y),
-      fractions_of_texel(layers[layers.size - 1].sample(x, y)),
+      fractions_of_texel(layers[layers.size - 1].texel_at(x, y)),
     )
   }
 }
@@ -103,8 +103,8 @@ proof fn alike_stacks_are_equal(a: [Frozen<Layer>], b: [Frozen<Layer>], x: Size,
     equal_fractions_merge_alike(
       composite(a[..last], x, y),
       composite(b[..last], x, y),
-      fractions_of_texel(a[last].sample(x, y)),
-      fractions_of_texel(b[last].sample(x, y)),
+      fractions_of_texel(a[last].texel_at(x, y)),
+      fractions_of_texel(b[last].texel_at(x, y)),
     )
   }
 }
