@@ -1,8 +1,8 @@
 // These tests read the printed report back, and compare it with a recording of the same run.
 import ./central
 import ./crash { Crash }
+import ./fixtures { render_slice }
 import ./message { Envelope, Message }
-import ./piece { Piece }
 import ./recording { Recording }
 import ./schedule { Share }
 import ./simulation { Setup }
@@ -134,8 +134,7 @@ fn traffic_column(sent: [Envelope]) -> List<Int> {
 
 fn whole_slices(scene: Scene) -> List<Envelope> {
   List.filled_by(scene.slices, depth => {
-    block = Block { depths: Span { start: depth, end: depth + 1 }, region: scene.pixels() }
-    Envelope { from: :node(depth), to: :display, message: :piece(Piece.render(scene, block)) }
+    Envelope { from: :node(depth), to: :display, message: :piece(render_slice(scene, depth)) }
   })
 }
 

@@ -1,15 +1,9 @@
+import ./fixtures { layer_of }
 import ./scene { Sample }
 
-fn placed(left: Int, top: Int) -> Layer {
+fn placed(left: Int, top: Int) -> Frozen<Layer> {
   texels = List.filled_by(6, i => Texel.premultiplied(Sample { light: u8(i + 1), opacity: 9 }))
-  distance = Distance.read("1") else panic("it's a distance")
-  Layer {
-    distance,
-    fill_name: "a",
-    cutout: Frozen.of(Cutout { width: 3, height: 2, texels }),
-    left,
-    top,
-  }
+  layer_of(Cutout { width: 3, height: 2, texels }, 1, left, top)
 }
 
 fn light_of(texel: Texel) -> u8 {

@@ -1,8 +1,12 @@
 import server/scenarios { CommandResult, run_command, write_file }
 import ./command { with_tool }
+import ./central
+import ./fixtures { layer_of, render_slice }
 import ./scene { Scene }
+import ./shot { Cutout, Shot }
 import ./span { Span }
 import ./strip { Strip }
+import ./texel { Paint, Texel }
 import ./wire
 
 // The top row of this scene begins with empty sky, and its bottom row has mist in both slices.
@@ -10,22 +14,18 @@ const misty = Scene { width: 10, height: 20, slices: 2 }
 const sky = Span { start: 0, end: 1 }
 const ground = Span { start: 190, end: 200 }
 
-fn slice(depth: Size, region: Span) -> Piece {
-  Piece.render(misty, Block { depths: Span { start: depth, end: depth + 1 }, region })
-}
-
 test "an empty region costs only a header, and exact numbers grow as slices are merged" {
-  expect bytes_of(:piece(slice(0, sky))) == 16
-  expect bytes_of(:piece(slice(0, ground))) == 16 + 4 + 10 * 2
+  expect bytes_of(:piece(render_slice(misty, 0, sky))) == 16
+  expect bytes_of(:piece(render_slice(misty, 0, ground))) == 16 + 4 + 10 * 2
 
-  merged = slice(0, ground).over(slice(1, ground))
+  merged = render_slice(misty, 0, ground).over(render_slice(misty, 1, ground))
   expect bytes_of(:piece(merged)) == 16 + 4 + 10 * 5
   expect bytes_of(:strip(Strip.finish(merged))) == 16 + 10
 }
 
 fn merged_piece(scene: Scene, block: Block) -> Piece {
   near = block.depths.start
-  front = Piece.render(scene, Block { ..block, depths: Span { start: near, end: near + 1 } })
+  front = render_slice(scene, near, block.region)
   if block.depths.length() == 1 { return front }
   front.over(merged_piece(scene, Block {
     ..block,
@@ -50,13 +50,23 @@ test "a piece's size agrees with a count of its texels, through gaps and long nu
   expect bytes_of(message) == wire.size_of(message)
 }
 
+test "a straight layer's numbers are sent as two bytes each, and not where its matte is 0" {
+  matte: List<u8> = [1, 51, 0, 255, 7, 0]
+  texels = matte.map(opacity => Texel.straight(Paint { gray: 200, opacity }))
+  layer = layer_of(Cutout { width: 3, height: 2, texels }, 0, left: 0, top: 0)
+  scene = Scene.of_shot(Shot.new(5, 3, [layer]), 1)
+
+  // There's a header, and then two runs of two pixels.
+  expect central.assemble(scene).traffic.total_bytes() == 16 + 2 * (4 + 2 * (2 + 2))
+}
+
 test "a second copy counts as a repeat, and the busiest receiver is found" {
   var traffic = Traffic.new()
   for receiver in [1, 1, 2] {
     traffic.count(Envelope {
       from: :node(0),
       to: :node(receiver),
-      message: :piece(slice(0, ground)),
+      message: :piece(render_slice(misty, 0, ground)),
     })
   }
 
