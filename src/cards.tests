@@ -3,10 +3,10 @@ import big { Nat }
 import ./crash { Crash }
 import ./fixtures { layer_of }
 import ./recording
-import ./scene { Sample, Scene }
+import ./scene { Scene }
 import ./shot { Cutout, Layer, Shot }
 import ./simulation { Setup }
-import ./texel { Paint, Texel }
+import ./texel { Paint, Sample, Texel }
 import ./wire
 
 const frame_width = 5

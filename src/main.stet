@@ -3,11 +3,12 @@ import cli
 import io
 import system { unquoted_line }
 import ./central
+import ./count { Count }
 import ./crash { Crash }
 import ./network { LossPercent }
 import ./report
 import ./requests { Patience, default_patience }
-import ./scene { Count, Scene }
+import ./scene { Scene }
 import ./shot_file
 import ./simulation { Setup }
 import ./strip { Strip }

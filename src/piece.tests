@@ -1,7 +1,7 @@
+import ./count { Count }
 import ./fixtures { layer_of, render_slice }
-import ./scene { Count, Sample }
 import ./shot { Cutout, Shot }
-import ./texel { Texel }
+import ./texel { Sample, Texel }
 
 const three_slices = Scene { width: 12, height: 6, slices: 3 }
 

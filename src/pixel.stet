@@ -1,9 +1,9 @@
 // Exact compositing. A pixel is a pair of fractions that are never rounded, so it makes no
 // difference how layers are grouped, as long as they stay in order.
 import big { Nat }
-import ./scene { Sample, Scene }
+import ./scene { Scene }
 import ./stack { composite }
-import ./texel { Paint, Texel }
+import ./texel { Paint, Sample, Texel }
 
 // Some layers give off `light / scale`, and let `through / scale` of what's behind them pass.
 pub spec data Fractions { light: Int, through: Int, scale: Int }

@@ -1,8 +1,9 @@
 // Turns a finished run into text.
 import unicode
 import ./central { Assembly }
+import ./count { Count }
 import ./message { Address, Tick }
-import ./scene { Count, Scene }
+import ./scene { Scene }
 import ./schedule { NodeId }
 import ./shot { Shot }
 import ./simulation { Outcome }

@@ -1,11 +1,10 @@
 // The studio's scene, and the renderer that draws one slice of it. A chimney smokes in
 // front of the moon, and the smoke drifts toward the camera, passing behind a water tower and in
 // front of a pylon. A shot may take its place.
+import ./count { Count }
 import ./shot { Shot }
 import ./span { Span }
-
-// The upper limit only keeps the arithmetic from overflowing.
-pub type Count = Int where 1 <= it <= 65_535
+import ./texel { Sample }
 
 // One frame, cut into slices, one for each node. The built-in scene's are equally thick,
 // and a shot's each have any number of the shot's own layers.
@@ -18,10 +17,6 @@ pub fn Scene.of_shot(take shot: Shot, slices: Count) -> Scene {
 pub fn Scene.pixels(self) -> Span { Span { start: 0, end: @width * @height } }
 
 pub fn Scene.depths(self) -> Span { Span { start: 0, end: @slices } }
-
-// One pixel of a layer or a built-in slice, in 255ths: the light that it adds, and how much it
-// hides of what's behind.
-pub data Sample { light: u8, opacity: u8 } where light <= opacity
 
 // The stage is 1,000 units wide, high and deep, whatever the size of the picture.
 type Coordinate = Int where 0 <= it < 1000
@@ -102,11 +97,11 @@ fn mist(y: Coordinate, near: Plane, far: Plane) -> Sample {
 
 // Things in the same slice are flattened into one sample. That rounds, as any renderer does, and
 // it's only from the slices on that the arithmetic is exact.
-fn Sample.flattened_over(self, back: Sample) -> Sample {
-  through = 255 - Int(@opacity)
+fn flatten(front: Sample, back: Sample) -> Sample {
+  through = 255 - Int(front.opacity)
   Sample {
-    light: u8(@light + through * back.light / 255),
-    opacity: u8(@opacity + through * back.opacity / 255),
+    light: u8(front.light + through * back.light / 255),
+    opacity: u8(front.opacity + through * back.opacity / 255),
   }
 }
 
@@ -125,11 +120,11 @@ pub fn Scene.sample(self, depth: Size, pixel: Size) -> Sample {
     hit = prop.sample(x, y)
     if hit.opacity == 0 { continue }  // Dividing the mist here would only add rounding.
 
-    sample = sample.flattened_over(mist(y, reached, prop.z)).flattened_over(hit)
+    sample = flatten(flatten(sample, mist(y, reached, prop.z)), hit)
     reached = prop.z
   }
 
-  sample.flattened_over(mist(y, reached, far))
+  flatten(sample, mist(y, reached, far))
 }
 
 // Where a slice begins, and the one before it ends.

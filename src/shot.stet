@@ -1,6 +1,6 @@
 // A studio's own shot: images that are placed in a frame, each at its own distance.
+import ./count { Count }
 import ./distance { Distance }
-import ./scene { Count }
 import ./texel { Texel }
 
 // A fill together with its matte, row by row.

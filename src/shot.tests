@@ -1,5 +1,5 @@
 import ./fixtures { layer_of }
-import ./scene { Sample }
+import ./texel { Sample }
 
 fn placed(left: Int, top: Int) -> Frozen<Layer> {
   texels = List.filled_by(6, i => Texel.premultiplied(Sample { light: u8(i + 1), opacity: 9 }))

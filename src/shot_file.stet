@@ -1,11 +1,11 @@
 // Reads a shot file and the images that it names, and stops at the first line that's at fault.
 import io
 import system
+import ./count { Count }
 import ./distance { Distance, is_digits }
 import ./pgm { Image }
-import ./scene { Count, Sample }
 import ./shot { Cutout, Layer, Shot, has_no_tie }
-import ./texel { Paint, Texel }
+import ./texel { Paint, Sample, Texel }
 
 pub data Fault { message: Text }
 

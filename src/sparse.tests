@@ -1,4 +1,4 @@
-import ./scene { Sample }
+import ./texel { Sample }
 
 // The plain model is a list of every pixel, where none is an empty one.
 type Row = [Sample?; 6]

@@ -1,8 +1,9 @@
 // Renders some of a shot's layers as one slice, with no rounding.
 part proofs/stack
 
+import ./count { Count }
 import ./pixel { Fractions, Pixel, fractions_of_texel, grouping_is_free, in_depth_order, nothing }
-import ./scene { Count, Scene }
+import ./scene { Scene }
 import ./shot { Layer, Shot }
 import ./span { Span }
 import ./sparse { Sparse }
