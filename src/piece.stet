@@ -1,6 +1,8 @@
 // Partial results. A piece can only be made by rendering, cropping, joining or merging, and each of
 // those keeps it right. So no order of messages and crashes can produce a wrong one.
-import ./pixel { Pixel, adjoining_ranges_merge, fractions_of, in_depth_order, slice_at }
+import ./fractions { fractions_of }
+import ./picture { adjoining_ranges_merge, in_depth_order, slice_at }
+import ./pixel { Pixel }
 import ./scene { Scene }
 import ./span { Block, Span }
 import ./sparse { Sparse }

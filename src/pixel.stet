@@ -1,122 +1,8 @@
-// Exact compositing. A pixel is a pair of fractions that are never rounded, so it makes no
-// difference how layers are grouped, as long as they stay in order.
+// Stores a pixel's exact numbers, and works with them. Each result is proved to be the one that
+// fractions.stet defines.
 import big { Nat }
-import ./scene { Scene }
-import ./stack { composite }
+import ./fractions { Fractions, fractions_of, fractions_of_texel, nothing }
 import ./texel { Paint, Sample, Texel }
-
-// Some layers give off `light / scale`, and let `through / scale` of what's behind them pass.
-pub spec data Fractions { light: Int, through: Int, scale: Int }
-
-pub spec fn Fractions.over(self, back: Fractions) -> Fractions {
-  Fractions {
-    light: @light * back.scale + @through * back.light,
-    through: @through * back.through,
-    scale: @scale * back.scale,
-  }
-}
-
-// The nearest of 256 grays, with a half rounded up.
-pub spec fn Fractions.shade(self) -> Int {
-  if @scale > 0 { (510 * @light + @scale) / (2 * @scale) } else { 0 }
-}
-
-pub spec fn nothing() -> Fractions { Fractions { light: 0, through: 1, scale: 1 } }
-
-pub spec fn fractions_of(sample: Sample) -> Fractions {
-  if sample.opacity == 0 { return nothing() }
-  Fractions { light: sample.light, through: 255 - sample.opacity, scale: 255 }
-}
-
-pub spec fn fractions_of_texel(texel: Texel) -> Fractions {
-  // Whichever way it was saved, it adds just its light and hides just as much as its matte says.
-  claim result.scale > 0
-  claim result.light * 255 * 255 == texel.light() * result.scale
-  claim result.through * 255 == (255 - texel.opacity()) * result.scale
-
-  // Paint that was left under a matte of 0 has no effect at all.
-  claim if texel.opacity() == 0 { result == nothing() }
-
-  match texel {
-    :outside => nothing()
-    :premultiplied(sample) => fractions_of(sample)
-    :straight(paint) if paint.opacity == 0 => nothing()
-    :straight(paint) => Fractions {
-      light: Int(paint.gray) * paint.opacity,
-      through: 255 * (255 - Int(paint.opacity)),
-      scale: 255 * 255,
-    }
-  }
-}
-
-pub spec fn slice_at(scene: Scene, pixel: Int, depth: Int) -> Fractions {
-  opaque
-
-  claim result.light >= 0 and result.through >= 0 and result.scale > 0
-  claim result.light + result.through <= result.scale
-
-  if not (scene.pixels().start <= pixel < scene.pixels().end and 0 <= depth < scene.slices) {
-    return nothing()
-  }
-
-  shot = scene.shot else return fractions_of(scene.sample(depth, pixel))
-  composite(shot.slice(depth, scene.slices), pixel % scene.width, pixel / scene.width)
-}
-
-// What a single machine gets for a pixel: it takes each slice from `near` up to `far` once, in
-// order.
-pub spec fn in_depth_order(scene: Scene, pixel: Int, near: Int, far: Int) -> Fractions {
-  decreases far - near
-
-  if far <= near { return nothing() }
-  in_depth_order(scene, pixel, near, far - 1).over(slice_at(scene, pixel, far - 1))
-}
-
-pub proof fn grouping_is_free(a: Fractions, b: Fractions, c: Fractions) {
-  claim a.over(b).over(c) == a.over(b.over(c))
-}
-
-// This is why the work can be shared out at all.
-pub proof fn adjoining_ranges_merge(scene: Scene, pixel: Int, near: Int, middle: Int, far: Int) {
-  require near <= middle <= far
-  decreases far - middle
-  claim in_depth_order(scene, pixel, near, middle).over(in_depth_order(scene, pixel, middle, far))
-    == in_depth_order(scene, pixel, near, far)
-
-  if middle < far {
-    adjoining_ranges_merge(scene, pixel, near, middle, far - 1)
-
-    // The last slice can join the farther range first, or the two ranges together.
-    grouping_is_free(
-      in_depth_order(scene, pixel, near, middle),
-      in_depth_order(scene, pixel, middle, far - 1),
-      slice_at(scene, pixel, far - 1),
-    )
-  }
-}
-
-// Smoke that's behind a solid object never shows: the pixel is as bright as if the slices stopped
-// at the object.
-pub proof fn solid_hides_the_rest(scene: Scene, pixel: Int, solid: Int, far: Int) {
-  require 0 <= solid < far, slice_at(scene, pixel, solid).through == 0
-
-  spec whole = in_depth_order(scene, pixel, 0, far)
-  spec visible = in_depth_order(scene, pixel, 0, solid + 1)
-  claim whole.light * visible.scale == visible.light * whole.scale
-
-  adjoining_ranges_merge(scene, pixel, 0, solid + 1, far)
-}
-
-// However many slices there are, they never add up to more than white.
-pub proof fn never_brighter_than_white(scene: Scene, pixel: Int, near: Int, far: Int) {
-  decreases far - near
-
-  spec merged = in_depth_order(scene, pixel, near, far)
-  claim merged.light >= 0 and merged.through >= 0 and merged.scale > 0
-  claim merged.light + merged.through <= merged.scale
-
-  if near < far { never_brighter_than_white(scene, pixel, near, far - 1) }
-}
 
 type Blend { light: Nat, through: Nat, scale: Nat }
 

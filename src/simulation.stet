@@ -1,13 +1,13 @@
 // Runs the nodes, the display and the network together, a tick at a time.
+import ./composite { composite }
 import ./crash { Crash }
 import ./display { Display }
 import ./message { Address, Envelope, Tick, max_delay }
 import ./network { LossPercent, Network }
 import ./node { Node }
-import ./pixel { in_depth_order }
+import ./picture { in_depth_order, slices_make_the_shot }
 import ./requests { Patience, default_patience }
 import ./scene { Scene }
-import ./stack { composite, slices_make_the_shot }
 import ./strip { Strip }
 import ./traffic { Traffic }
 import ./turn { Event, Turn }

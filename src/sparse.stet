@@ -1,5 +1,6 @@
 // Pixels of a frame, of which only those that aren't empty take any room or time.
-import ./pixel { Fractions, Pixel, nothing }
+import ./fractions { Fractions, nothing }
+import ./pixel { Pixel }
 import ./span { Span }
 
 // A place is a pixel's number in the frame. The two lists are apart because a pair would be padded.

@@ -1,8 +1,8 @@
 // Finished parts of the picture. Once a pixel has every slice it's rounded to a gray, so the long
 // exact numbers never have to travel to the display.
 import ./pgm { Image }
+import ./picture { in_depth_order }
 import ./piece { Piece }
-import ./pixel { in_depth_order }
 import ./scene { Scene }
 import ./span { Span }
 
