@@ -206,7 +206,7 @@ test "a node that was taken for crashed is only excused the work that was taken 
   region = Span { start: 0, end: 2 }
   own = Share { owner: 1, block: Block { depths: Span { start: 1, end: 2 }, region } }
   other = Share { owner: 2, block: Block { depths: Span { start: 2, end: 3 }, region } }
-  var ledger = Ledger { scene: Scene { width: 8, height: 1, slices: 4 } }
+  var ledger = Ledger { scene: Scene.built_in(width: 8, height: 1, slices: 4) }
   ledger.enter_actions(:node(0), [:gave_up_on(1), :gave_up_on(2), :rebuilt(own), :rebuilt(other)])
 
   // Node 3 has the rest of node 1's slice, though it never gave up on node 1.

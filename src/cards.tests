@@ -1,7 +1,9 @@
 // Runs whole simulations on shots of small cards, and compares them with a model that paints them.
 import big { Nat }
+import ./count { Count }
 import ./crash { Crash }
 import ./fixtures { layer_of }
+import ./frame { Frame }
 import ./recording
 import ./scene { Scene }
 import ./shot { Cutout, Layer, Shot }
@@ -38,7 +40,11 @@ pub fn shot_of(cards: [Card]) -> Shot {
     layers.push(layer_of(cutout, i, card.left, card.top))
   }
 
-  Shot.new(frame_width, frame_height, layers)
+  Shot.new(layers)
+}
+
+fn scene_of(cards: [Card], slices: Count) -> Scene {
+  Scene.of_shot(Frame { width: frame_width, height: frame_height }, shot_of(cards), slices)
 }
 
 fn times(factor: u64, number: Nat) -> Nat { Nat.from_u64(factor).mul(number) }
@@ -71,7 +77,7 @@ fn painted(cards: [Card]) -> List<u8> {
 }
 
 fn expect_run_agrees(cards: [Card], built_in: Setup) {
-  setup = Setup { ..built_in, scene: Scene.of_shot(shot_of(cards), built_in.scene.slices) }
+  setup = Setup { ..built_in, scene: scene_of(cards, built_in.scene.slices) }
   outcome = simulation.run(setup)
   expect outcome.picture?.shades == painted(cards)
 
@@ -91,7 +97,7 @@ test "a shot has the model's picture and traffic, and the built-in scene's event
   crashes = planned
     .map(((node, tick)) => Crash { node: node % nodes, tick })
     .filter(crash => crash.node != seed % nodes)  // One node survives.
-  scene = Scene { width: frame_width, height: frame_height, slices: nodes }
+  scene = Scene.built_in(width: frame_width, height: frame_height, slices: nodes)
   expect_run_agrees(cards, Setup { scene, seed, loss, patience: 2, crashes })
 }
 
@@ -106,7 +112,7 @@ test "faint layers behind a dark one add up the same, however they are sliced" {
     Card { image: :premultiplied([sample; 6]), left: i % 2, top: i % 3 - 1 }
   })
 
-  scene = Scene { width: frame_width, height: frame_height, slices: each(1..=15) }
+  scene = Scene.built_in(width: frame_width, height: frame_height, slices: each(1..=15))
   expect_run_agrees(cards, Setup { scene })
 }
 
@@ -117,7 +123,7 @@ fn with_card(cards: [Card], at: Size, image: CardImage) -> List<Card> {
 }
 
 fn picture_of(cards: [Card], nodes: FewNodes) -> List<u8> {
-  outcome = simulation.run(Setup { scene: Scene.of_shot(shot_of(cards), nodes) })
+  outcome = simulation.run(Setup { scene: scene_of(cards, nodes) })
   outcome.picture?.shades else panic("nobody crashed")
 }
 

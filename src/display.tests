@@ -1,7 +1,7 @@
 import ./message { retry_after }
 
 // One pixel, which is node 3's strip.
-const one_pixel = Scene { width: 1, height: 1, slices: 4 }
+const one_pixel = Scene.built_in(width: 1, height: 1, slices: 4)
 
 test "a silent node's strip is asked of each node after it in turn, and then of itself again" {
   var display = Display.new(one_pixel, patience: 1), asked = List<Text>()

@@ -40,16 +40,16 @@ fn Options.prints_picture(self) -> Bool { @output is some(output) and output.fil
 
 fn load_scene(options: Options) -> Scene {
   if options.shot is some(file) {
-    shot = shot_file.read(file.path())
+    (frame, shot) = shot_file.read(file.path())
     nodes = options.nodes else Count(shot.layers.size)
-    return Scene.of_shot(shot, nodes)
+    return Scene.of_shot(frame, shot, nodes)
   }
 
-  Scene {
+  Scene.built_in(
     width: options.width else 76,
     height: options.height else 24,
     slices: options.nodes else 6,
-  }
+  )
 }
 
 // Names the output that leads to the shot's own file, if one does. A path that can't be looked at

@@ -20,7 +20,7 @@ test "without a shot, there are six nodes and the picture is 76 by 24" with scen
 }
 
 test "every option reaches the simulation" with scenarios {
-  scene = Scene { width: 9, height: 4, slices: 5 }
+  scene = Scene.built_in(width: 9, height: 4, slices: 5)
   crashes: List<Crash> = [Crash { node: 3, tick: 2 }, Crash { node: 0, tick: 7 }]
   outcome = simulation.run(Setup { scene, seed: 8, loss: 25, patience: 3, crashes })
   with_tool(() => {

@@ -1,7 +1,7 @@
 import ./span { Span }
 import ./turn { Action }
 
-const two_slices = Scene { width: 8, height: 4, slices: 2 }
+const two_slices = Scene.built_in(width: 8, height: 4, slices: 2)
 
 // The half of node 0's slice that node 1 merges.
 const partners_half = Block {

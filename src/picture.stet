@@ -16,7 +16,7 @@ pub spec fn slice_at(scene: Scene, pixel: Int, depth: Int) -> Fractions {
   }
 
   shot = scene.shot else return fractions_of(scene.sample(depth, pixel))
-  composite(shot.slice(depth, scene.slices), pixel % scene.width, pixel / scene.width)
+  composite(shot.slice(depth, scene.slices), pixel % scene.frame.width, pixel / scene.frame.width)
 }
 
 // What a single machine gets for a pixel: it takes each slice from `near` up to `far` once, in
@@ -76,7 +76,7 @@ proof fn slices_follow_on(scene: Scene, shot: Shot, pixel: Size, far: Size) {
   require scene.pixels().has(pixel), far <= scene.slices
   decreases far
 
-  spec (x, y) = (pixel % scene.width, pixel / scene.width)
+  spec (x, y) = (pixel % scene.frame.width, pixel / scene.frame.width)
   spec layers = shot.layers[..far * shot.layers.size / scene.slices]
   claim in_depth_order(scene, pixel, 0, far) == composite(layers, x, y)
 
@@ -89,16 +89,16 @@ proof fn slices_follow_on(scene: Scene, shot: Shot, pixel: Size, far: Size) {
 // However a shot is sliced, its picture is the composite of all its layers.
 pub proof fn slices_make_the_shot(scene: Scene) {
   claim if scene.shot is some(shot) {
-    every pixel in 0..scene.width * scene.height {
+    every pixel in 0..scene.frame.width * scene.frame.height {
       in_depth_order(scene, pixel, 0, scene.slices)
-        == composite(shot.layers, pixel % scene.width, pixel / scene.width)
+        == composite(shot.layers, pixel % scene.frame.width, pixel / scene.frame.width)
     }
   }
 
   if scene.shot is some(shot) {
-    prove every pixel in 0..scene.width * scene.height {
+    prove every pixel in 0..scene.frame.width * scene.frame.height {
       in_depth_order(scene, pixel, 0, scene.slices)
-        == composite(shot.layers, pixel % scene.width, pixel / scene.width)
+        == composite(shot.layers, pixel % scene.frame.width, pixel / scene.frame.width)
     } by {
       slices_follow_on(scene, shot.value, pixel, scene.slices)
     }

@@ -40,7 +40,7 @@ pub fn Piece.render(scene: Scene, block: Block) -> Piece {
 
   (depth, region) = (block.depths.start, block.region)
   contents = match scene.shot {
-    some(shot) => stack.render(shot.slice(depth, scene.slices), scene.width, region)
+    some(shot) => stack.render(shot.slice(depth, scene.slices), scene.frame.width, region)
     none => render_built_in(scene, depth, region)
   }
 

@@ -1,9 +1,10 @@
 import ./count { Count }
 import ./fixtures { layer_of, render_slice }
+import ./frame { Frame }
 import ./shot { Cutout, Shot }
 import ./texel { Sample, Texel }
 
-const three_slices = Scene { width: 12, height: 6, slices: 3 }
+const three_slices = Scene.built_in(width: 12, height: 6, slices: 3)
 
 test "three slices merge to the same piece from either end" {
   slices = List.filled_by(3, depth => render_slice(three_slices, depth))
@@ -28,7 +29,7 @@ fn sparks(count: Count) -> Scene {
   texels = List.filled(64, Texel.premultiplied(Sample { light: 40, opacity: 40 }))
   spark = Cutout { width: 8, height: 8, texels }
   layers = List.filled_by(count, i => layer_of(spark, i, left: 37 * i % 1912, top: 53 * i % 1072))
-  Scene.of_shot(Shot.new(1920, 1080, layers), count)
+  Scene.of_shot(Frame { width: 1920, height: 1080 }, Shot.new(layers), count)
 }
 
 test "a spark takes room for its own pixels, and not for the whole frame" {

@@ -57,7 +57,9 @@ pub spec fn View.may_seek(self, share: Share) -> Bool {
 // Two nodes never both make the same pixel of a result, unless one has given up on the other, or
 // both are standing in for the owner of that pixel of the finished picture.
 pub proof fn work_is_not_doubled(a: View, b: View, group: Span, pixel: Size) {
-  require a.scene == b.scene and a.node != b.node and pixel < a.scene.width * a.scene.height
+  require a.scene == b.scene
+    and a.node != b.node
+    and pixel < a.scene.frame.width * a.scene.frame.height
   require a.may_make_pixel(group, pixel) and b.may_make_pixel(group, pixel)
   decreases max(a.scene.slices - group.length(), 0)
 

@@ -63,7 +63,7 @@ fn delivery_in(envelope: Envelope) -> Delivery? {
 
 test "the schedule expects exactly the pieces that are sent, and merges after they arrive" {
   (width, height) = each((3, 1), (13, 7))
-  scene = Scene { width, height, slices: each(2, 3, 5, 6, 7, 8, 11, 21, 40) }
+  scene = Scene.built_in(width, height, slices: each(2, 3, 5, 6, 7, 8, 11, 21, 40))
   setup = Setup { scene, loss: each(0, 20), patience: 30 }
   run = recording.record(setup)
   merges = rows_of(printed(setup), "Exchange schedule").map(row => merge_in(row))
@@ -86,7 +86,7 @@ test "the schedule expects exactly the pieces that are sent, and merges after th
 }
 
 test "the schedule has each merge that was done, in its round and at its tick" {
-  scene = Scene { width: 13, height: 7, slices: each(5, 8, 13) }
+  scene = Scene.built_in(width: 13, height: 7, slices: each(5, 8, 13))
   crashes = if each(false, true) {
     [Crash { node: 1, tick: 0 }, Crash { node: 4, tick: 6 }][..]
   } else {
@@ -141,7 +141,7 @@ fn whole_slices(scene: Scene) -> List<Envelope> {
 fn nearest_percent(part: Int, whole: Int) -> Text { "{(100.0 * F64(part) / F64(whole)).round()}%" }
 
 test "the traffic is that of the messages that were sent, including lost ones" {
-  scene = Scene { width: 13, height: 7, slices: each(1, 2, 5, 8, 13) }
+  scene = Scene.built_in(width: 13, height: 7, slices: each(1, 2, 5, 8, 13))
   crashes = List.filled(each(0, 1), Crash { node: scene.slices / 2, tick: each(0, 5) })
   setup = Setup { scene, loss: each(0, 40), patience: 3, crashes }
   swap = traffic_column(recording.record(setup).sent())
@@ -159,7 +159,7 @@ test "the traffic is that of the messages that were sent, including lost ones" {
 }
 
 test "the recovery has a row for each departure from the plan, and adds them up" {
-  scene = Scene { width: each(3, 40), height: 2, slices: each(5, 13) }
+  scene = Scene.built_in(width: each(3, 40), height: 2, slices: each(5, 13))
   crashes: List<Crash> = [Crash { node: 1, tick: 2 }, Crash { node: 4, tick: 5 }]
   setup = Setup { scene, loss: each(0, 50), patience: 2, crashes }
   events = recording.record(setup).events().filter(event => event.action is not :made(_))

@@ -2,19 +2,24 @@
 // front of the moon, and the smoke drifts toward the camera, passing behind a water tower and in
 // front of a pylon. A shot may take its place.
 import ./count { Count }
+import ./frame { Frame }
 import ./shot { Shot }
 import ./span { Span }
 import ./texel { Sample }
 
-// One frame, cut into slices, one for each node. The built-in scene's are equally thick,
-// and a shot's each have any number of the shot's own layers.
-pub data Scene { width: Count, height: Count, slices: Count, shot: Frozen<Shot>? = none }
+// What's in a frame, cut into a slice for each node. The built-in scene's slices are equally thick,
+// and a shot's each have any number of its layers.
+pub data Scene { frame: Frame, slices: Count, shot: Frozen<Shot>? }
 
-pub fn Scene.of_shot(take shot: Shot, slices: Count) -> Scene {
-  Scene { width: shot.width, height: shot.height, slices, shot: Frozen.of(shot) }
+pub fn Scene.built_in(width: Count, height: Count, slices: Count) -> Scene {
+  Scene { frame: Frame { width, height }, slices, shot: none }
 }
 
-pub fn Scene.pixels(self) -> Span { Span { start: 0, end: @width * @height } }
+pub fn Scene.of_shot(frame: Frame, take shot: Shot, slices: Count) -> Scene {
+  Scene { frame, slices, shot: Frozen.of(shot) }
+}
+
+pub fn Scene.pixels(self) -> Span { @frame.pixels() }
 
 pub fn Scene.depths(self) -> Span { Span { start: 0, end: @slices } }
 
@@ -111,8 +116,8 @@ pub fn Scene.sample(self, depth: Size, pixel: Size) -> Sample {
 
   if not (@depths().has(depth) and @pixels().has(pixel)) { return Sample { light: 0, opacity: 0 } }
 
-  x = center(pixel % @width, @width)
-  y = center(pixel / @width, @height)
+  x = center(pixel % @frame.width, @frame.width)
+  y = center(pixel / @frame.width, @frame.height)
   far = @front_of(depth + 1)
   var sample = Sample { light: 0, opacity: 0 }, reached = @front_of(depth)
   for prop in props {

@@ -1,6 +1,6 @@
 import ./pixel { Pixel }
 
-const square = Scene { width: 100, height: 100, slices: 10 }
+const square = Scene.built_in(width: 100, height: 100, slices: 10)
 
 fn sample_at(depth: Size, x: Size, y: Size) -> Sample { square.sample(depth, y * 100 + x) }
 
@@ -60,26 +60,27 @@ const slicing_error = 4.0
 
 fn expect_unsliced_grays(scene: Scene) {
   for at in 0..scene.pixels().end {
-    (x, y) = (center(at % scene.width, scene.width), center(at / scene.width, scene.height))
+    (x, y) = (
+      center(at % scene.frame.width, scene.frame.width),
+      center(at / scene.frame.width, scene.frame.height),
+    )
     expect (F64(shade_of(scene, at)) - unsliced_gray(x, y)).abs() <= slicing_error
   }
 }
 
 test "few slices or very many show the same scene as none" {
-  expect_unsliced_grays(Scene {
-    width: 25,
-    height: 12,
-    slices: each(1, 2, 3, 6, 13, 64, 199, 1001),
-  })
+  expect_unsliced_grays(
+    Scene.built_in(width: 25, height: 12, slices: each(1, 2, 3, 6, 13, 64, 199, 1001))
+  )
 }
 
 test "the most slices that are allowed show the same scene as none" {
-  expect_unsliced_grays(Scene { width: 2, height: 3, slices: 65_535 })
+  expect_unsliced_grays(Scene.built_in(width: 2, height: 3, slices: 65_535))
 }
 
 type Slices = Int where 1 <= it <= 1200
 type Side = Int where 1 <= it <= 12
 
 test "any slicing shows the same scene as none" (slices: Slices, width: Side, height: Side) {
-  expect_unsliced_grays(Scene { width, height, slices })
+  expect_unsliced_grays(Scene.built_in(width, height, slices))
 }

@@ -59,7 +59,11 @@ pub spec fn slot_of_member(group: Span, node: Int) -> Int {
 
 // Where the picture is cut before a slot.
 pub spec fn cut(scene: Scene, group: Span, slot: Int) -> Int {
-  if group.length() == 0 { 0 } else { scene.width * scene.height * slot / group.length() }
+  if group.length() == 0 {
+    0
+  } else {
+    scene.frame.width * scene.frame.height * slot / group.length()
+  }
 }
 
 // A member owns the pixels from `first_owned` up to `end_of_owned`, through its group's depths.
@@ -85,7 +89,7 @@ pub spec fn owns(scene: Scene, node: Int, block: Block) -> Bool {
 
 // Each pixel of the picture has exactly one owner in each group, whatever their sizes.
 pub proof fn one_owner(scene: Scene, group: Span, pixel: Size) {
-  require group.length() > 0, pixel < scene.width * scene.height
+  require group.length() > 0, pixel < scene.frame.width * scene.frame.height
   claim any node in group.start..group.end { owns_pixel(scene, group, node, pixel) }
   claim every a in group.start..group.end {
     every b in group.start..group.end {
@@ -93,7 +97,7 @@ pub proof fn one_owner(scene: Scene, group: Span, pixel: Size) {
     }
   }
 
-  spec slot = ((pixel + 1) * group.length() - 1) / (scene.width * scene.height)
+  spec slot = ((pixel + 1) * group.length() - 1) / (scene.frame.width * scene.frame.height)
   prove owns_pixel(scene, group, member_in_slot(group, slot), pixel)
   prove every a in group.start..group.end {
     if owns_pixel(scene, group, a, pixel) { a == member_in_slot(group, slot) }
@@ -109,9 +113,9 @@ pub proof fn shares_are_even(scene: Scene, group: Span, node: NodeId) {
   require group.has(node)
 
   spec (first, end) = (first_owned(scene, group, node), end_of_owned(scene, group, node))
-  claim 0 <= first <= end <= scene.width * scene.height
+  claim 0 <= first <= end <= scene.frame.width * scene.frame.height
   claim -group.length()
-    < (end - first) * group.length() - scene.width * scene.height
+    < (end - first) * group.length() - scene.frame.width * scene.frame.height
     < group.length()
 }
 

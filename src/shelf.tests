@@ -1,4 +1,4 @@
-const two_slices = Scene { width: 4, height: 3, slices: 2 }
+const two_slices = Scene.built_in(width: 4, height: 3, slices: 2)
 
 type Edge = Int where 0 <= it <= 11
 

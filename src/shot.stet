@@ -1,4 +1,5 @@
-// A studio's own shot: images that are placed in a frame, each at its own distance.
+// A studio's own shot: images that are placed in a frame, each at its own distance. The frame
+// itself is the Scene's.
 import ./count { Count }
 import ./distance { Distance }
 import ./texel { Texel }
@@ -23,11 +24,7 @@ pub fn Layer.texel_at(self, x: Size, y: Size) -> Texel {
 }
 
 // Rendering picks layers out over and over, so they're frozen to be cheap to copy.
-pub type Shot {
-  pub readonly width: Count,
-  pub readonly height: Count,
-  pub readonly layers: List<Frozen<Layer>>,
-}
+pub type Shot { pub readonly layers: List<Frozen<Layer>> }
   claim 1 <= @layers.size <= 65_535
 
   // The nearest is first, and no two are at the same distance.
@@ -37,22 +34,17 @@ pub spec fn has_no_tie(layers: [Frozen<Layer>]) -> Bool {
   layers.all_distinct(layer => layer.distance)
 }
 
-pub fn Shot.new(width: Count, height: Count, layers: [Frozen<Layer>]) -> Shot {
+pub fn Shot.new(layers: [Frozen<Layer>]) -> Shot {
   require Count.of(layers.size) is not none
   proved require has_no_tie(layers)
   claim is_permutation(result.layers, layers)
 
-  Shot { width, height, layers: layers.sorted_by(layer => layer.distance) }
+  Shot { layers: layers.sorted_by(layer => layer.distance) }
 }
 
-pub proof fn order_of_lines_is_ignored(
-  width: Count,
-  height: Count,
-  a: List<Frozen<Layer>>,
-  b: List<Frozen<Layer>>,
-) {
+pub proof fn order_of_lines_is_ignored(a: List<Frozen<Layer>>, b: List<Frozen<Layer>>) {
   require 1 <= a.size <= 65_535, has_no_tie(a), is_permutation(a, b)
-  claim Shot.new(width, height, a) == Shot.new(width, height, b)
+  claim Shot.new(a) == Shot.new(b)
 }
 
 // The layers that one node has, when the shot is divided among `nodes`. There may be none.

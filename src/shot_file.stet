@@ -3,6 +3,7 @@ import io
 import system
 import ./count { Count }
 import ./distance { Distance, is_digits }
+import ./frame { Frame }
 import ./pgm { Image }
 import ./shot { Cutout, Layer, Shot, has_no_tie }
 import ./texel { Paint, Sample, Texel }
@@ -14,9 +15,9 @@ type Kind = layer | straight
 
 data LayerLine { kind: Kind, distance: Distance, fill: Text, matte: Text, left: Int, top: Int }
 
-fn parse_frame(words: [Str]) -> (Count, Count) {
+fn parse_frame(words: [Str]) -> Frame {
   ["frame", width, height] = words else fail Fault { message: "expected `frame WIDTH HEIGHT`" }
-  (parse_side(width), parse_side(height))
+  Frame { width: parse_side(width), height: parse_side(height) }
 }
 
 fn parse_side(word: Str) -> Count {
@@ -92,7 +93,7 @@ fn read_cutout(folder: Str, line: LayerLine) -> Cutout {
 
 // What the lines so far have said.
 type Draft {
-  frame: (Count, Count)? = none,
+  frame: Frame? = none,
   layers: List<Frozen<Layer>> = [],
   line_numbers: Map<Distance, Int> = Map(),
 
@@ -145,7 +146,7 @@ fn folder_of(file: Path) -> Text {
 
 const byte_order_mark = "\u{feff}"
 
-pub fn read(file: Path) -> Shot {
+pub fn read(file: Path) -> (Frame, Shot) {
   contents = io.read(file) catch e { fail Fault { message: "{file}: {e.reason}" } }
   folder = folder_of(file)
   var draft = Draft {}, line_number = 0
@@ -156,7 +157,7 @@ pub fn read(file: Path) -> Shot {
     }
   }
 
-  (width, height) = draft.frame else fail Fault { message: "{file}: there's no `frame` line" }
+  frame = draft.frame else fail Fault { message: "{file}: there's no `frame` line" }
   if draft.layers.is_empty() { fail Fault { message: "{file}: there's no `layer` line" } }
-  Shot.new(width, height, draft.layers)
+  (frame, Shot.new(draft.layers))
 }

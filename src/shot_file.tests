@@ -2,7 +2,7 @@ import system { FakeDisk }
 
 with Fs, Disk, FileInfo, FileControl = FakeDisk.new()
 
-fn shot_of(contents: [u8]) -> Shot {
+fn read_back(contents: [u8]) -> (Frame, Shot) {
   for (name, text) in [
     ("a", "P2 2 2 255 10 20 0 0"),
     ("m", "P2 2 2 255 30 20 0 9"),
@@ -18,12 +18,12 @@ fn shot_of(contents: [u8]) -> Shot {
 }
 
 test "layers are read with their places, and sorted by distance" {
-  found = shot_of(concat([
+  (size, found) = read_back(concat([
     "# caf",
     [0xe9],
     "\r\n\r\n frame\t6  65535 \r\nlayer 10 a m -2 7\n \t\n  # near\nlayer\t9.5 ./m m",
   ]))
-  expect (found.width, found.height) == (6, 65_535)
+  expect size == Frame { width: 6, height: 65_535 }
   expect found.layers.map(layer => "{layer.fill_name} {layer.left} {layer.top}")
     == ["./m 0 0", "a -2 7"]
   expect found.layers[1].cutout.texels[0] == :premultiplied(Sample { light: 10, opacity: 30 })
@@ -32,11 +32,12 @@ test "layers are read with their places, and sorted by distance" {
 test "an image may be any distance outside the frame" {
   far = "9".repeat(30)
   place = each("{far} 0", "0 -{far}")
-  expect shot_of("frame 2 2\nlayer 1 a m {place}").layers[0].texel_at(0, 0) == :outside
+  (_, found) = read_back("frame 2 2\nlayer 1 a m {place}")
+  expect found.layers[0].texel_at(0, 0) == :outside
 }
 
 fn fault_in(contents: Str) -> Text {
-  _ = shot_of(contents) catch fault {
+  _ = read_back(contents) catch fault {
     return fault.message.strip_prefix("shot: ") else "no file name"
   }
 
@@ -88,7 +89,8 @@ test "a straight line needs a frame before it, and no other word is taken for it
 
 test "both kinds of line may name the same images, in either order" {
   lines = each("layer 1 a m\nstraight 2 a m", "straight 2 a m\nlayer 1 a m")
-  expect shot_of("frame 2 2\n{lines}").layers.map(layer => layer.texel_at(0, 0)) == [
+  (_, found) = read_back("frame 2 2\n{lines}")
+  expect found.layers.map(layer => layer.texel_at(0, 0)) == [
     Texel.premultiplied(Sample { light: 10, opacity: 30 }),
     Texel.straight(Paint { gray: 10, opacity: 30 }),
   ]
@@ -110,7 +112,7 @@ test "a shot means the same however its editor marks the start and ends the line
   plain = texts.join("\n")
   saved = mark + texts.join(each("\n", "\r\n"))
   expect fault_in(saved) == fault_in(plain)
-  if fault_in(plain) == "no fault" { expect shot_of(saved) == shot_of(plain) }
+  if fault_in(plain) == "no fault" { expect read_back(saved) == read_back(plain) }
 }
 
 test "a byte order mark is only skipped once, at the very start" {

@@ -100,7 +100,7 @@ pub fn run(setup: Setup) -> Outcome {
   // Whatever is lost and whoever crashes, a picture that comes out is whole, and each of its pixels
   // is what a single machine gets from taking every slice once, in depth order.
   claim if result.picture is some(picture) {
-    picture.shades.size == setup.scene.width * setup.scene.height
+    picture.shades.size == setup.scene.frame.width * setup.scene.frame.height
       and every i, shade in picture.shades {
         shade == in_depth_order(setup.scene, i, 0, setup.scene.slices).shade()
       }
@@ -109,7 +109,8 @@ pub fn run(setup: Setup) -> Outcome {
   // For a shot, that's the exact composite of all its layers, however many nodes share them.
   claim if result.picture is some(picture) and setup.scene.shot is some(shot) {
     every i, shade in picture.shades {
-      shade == composite(shot.layers, i % setup.scene.width, i / setup.scene.width).shade()
+      shade
+        == composite(shot.layers, i % setup.scene.frame.width, i / setup.scene.frame.width).shade()
     }
   }
 

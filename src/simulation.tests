@@ -5,7 +5,7 @@ import ./recording
 import ./schedule
 import ./turn { Action }
 
-fn small_scene(slices: Int) -> Scene { Scene { width: 13, height: 7, slices } }
+fn small_scene(slices: Int) -> Scene { Scene.built_in(width: 13, height: 7, slices) }
 
 test "any number of nodes get the single machine's picture" {
   scene = small_scene(each(1..=17))
@@ -13,7 +13,7 @@ test "any number of nodes get the single machine's picture" {
 }
 
 test "there may be more nodes than pixels" {
-  scene = Scene { width: each(1, 3), height: 1, slices: 7 }
+  scene = Scene.built_in(width: each(1, 3), height: 1, slices: 7)
   expect run(Setup { scene }).picture == central.assemble(scene).picture
 }
 
@@ -76,7 +76,7 @@ test "no result is sent twice when nothing is lost" {
 }
 
 test "the busiest machine is sent much less than central assembly sends to its one" {
-  scene = Scene { width: 40, height: 20, slices: each(15, 16) }
+  scene = Scene.built_in(width: 40, height: 20, slices: each(15, 16))
   expect 2 * run(Setup { scene }).traffic.busiest_bytes()
     < central.assemble(scene).traffic.busiest_bytes()
 }
@@ -140,7 +140,7 @@ test "nothing that survives is made again, whichever two of five nodes crash" {
 }
 
 test "nothing that survives is made again on a large farm, whether few nodes crash or most" {
-  scene = Scene { width: each(5, 31), height: 7, slices: each(37, 100, 257) }
+  scene = Scene.built_in(width: each(5, 31), height: 7, slices: each(37, 100, 257))
   victims_in_ten = each(1, 5, 9)
 
   // With nothing lost, a live node always answers in time. The crashes go on through the recovery.
@@ -168,13 +168,13 @@ test "work is only repeated if its holder was taken for crashed, or it was taken
     tick: plan.wave * patience * retry_after + plan.delay,
   })
 
-  setup = Setup { scene: Scene { width, height: 3, slices }, seed, loss, patience, crashes }
+  setup = Setup { scene: Scene.built_in(width, height: 3, slices), seed, loss, patience, crashes }
   expect audited(setup).filter(repeat => not repeat.is_excused()) == []
 }
 
 test "a node that was taken for crashed carries on, even where its stand-in got there first" {
   // Node 2 is standing in for node 1 when the display gives up on it too, and turns to node 0.
-  scene = Scene { width: 8, height: 4, slices: 3 }
+  scene = Scene.built_in(width: 8, height: 4, slices: 3)
   setup = Setup { scene, seed: 5, loss: 30, patience: 2, crashes: [Crash { node: 1, tick: 4 }] }
   repeats = audited(setup)
   expect repeats.map(repeat => (repeat.maker, repeat.holder)) == [(2, 0), (2, 0), (2, 0)]
@@ -184,7 +184,7 @@ test "a node that was taken for crashed carries on, even where its stand-in got 
 test "a node that the display passed over may repeat the work when it's asked after all" {
   // Node 0's strip falls to node 1, but the display has given up on it, and asks node 2 until it
   // hears from node 1 again.
-  scene = Scene { width: 8, height: 1, slices: 3 }
+  scene = Scene.built_in(width: 8, height: 1, slices: 3)
   setup = Setup { scene, seed: 12, loss: 30, patience: 2, crashes: [Crash { node: 0, tick: 4 }] }
   repeats = audited(setup).filter(repeat => not repeat.was_holder_given_up_on)
   expect repeats.map(repeat => (repeat.maker, repeat.holder)) == [(1, 2)]
@@ -192,7 +192,7 @@ test "a node that the display passed over may repeat the work when it's asked af
 }
 
 test "a node finishes work that was taken from it, even once it's been sent a strip that has it" {
-  scene = Scene { width: 8, height: 2, slices: 5 }
+  scene = Scene.built_in(width: 8, height: 2, slices: 5)
   repeats = audited(Setup { scene, seed: 139, loss: 30, patience: 1 })
   expect repeats.any(repeat => repeat.maker == repeat.holder)
   expect repeats.all(repeat => repeat.is_excused())
@@ -200,7 +200,7 @@ test "a node finishes work that was taken from it, even once it's been sent a st
 
 test "a node that crashes in mid-swap has only its kept half rendered again" {
   // By tick 3, node 3 has sent pixels 0-15 of its slice to node 2, where they survive.
-  scene = Scene { width: 8, height: 4, slices: 4 }
+  scene = Scene.built_in(width: 8, height: 4, slices: 4)
   events = run(Setup { scene, seed: 1, crashes: [Crash { node: 3, tick: 4 }] }).events
   repairs = events.filter_map(event => match event.action {
     :rebuilt(share) => "rebuilt {share.block.depths} of {share.block.region}"

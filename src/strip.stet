@@ -56,7 +56,7 @@ pub fn Strip.extend(edit self, next: Strip) {
 pub fn Strip.image(self) -> Image {
   require @region == @scene.pixels()
 
-  Image { width: @scene.width, height: @scene.height, grays: @shades }
+  Image { width: @scene.frame.width, height: @scene.frame.height, grays: @shades }
 }
 
 // From dark to light.
@@ -66,9 +66,9 @@ const glyphs = " .:-=+*#%@"
 pub fn Strip.drawing(self) -> Text {
   require @region == @scene.pixels()
 
-  border = "+{"-".repeat(@scene.width)}+\n"
+  border = "+{"-".repeat(@scene.frame.width)}+\n"
   var drawing = copy border
-  for row in @shades.chunks(@scene.width) {
+  for row in @shades.chunks(@scene.frame.width) {
     drawing.push('|')
     for shade in row { drawing.push(glyphs[Int(shade) * glyphs.size / 256]) }
     drawing.add("|\n")

@@ -1,7 +1,8 @@
 import server/scenarios { CommandResult, run_command, write_file }
-import ./command { with_tool }
 import ./central
+import ./command { with_tool }
 import ./fixtures { layer_of, render_slice }
+import ./frame { Frame }
 import ./scene { Scene }
 import ./shot { Cutout, Shot }
 import ./span { Span }
@@ -10,7 +11,7 @@ import ./texel { Paint, Texel }
 import ./wire
 
 // The top row of this scene begins with empty sky, and its bottom row has mist in both slices.
-const misty = Scene { width: 10, height: 20, slices: 2 }
+const misty = Scene.built_in(width: 10, height: 20, slices: 2)
 const sky = Span { start: 0, end: 1 }
 const ground = Span { start: 190, end: 200 }
 
@@ -37,13 +38,13 @@ test "the length of a number takes a second byte from 128 bytes on" {
   (slices, bytes) = each((127, 1 + 2 * 127), (128, 2 + 2 * 128), (129, 2 + 2 * 129), (300, 2 + 300))
 
   // The one pixel has 150 veils of mist, and each slice that has any adds a byte to its numbers.
-  deep = Scene { width: 1, height: 10, slices }
+  deep = Scene.built_in(width: 1, height: 10, slices)
   piece = merged_piece(deep, Block { depths: deep.depths(), region: Span { start: 9, end: 10 } })
   expect bytes_of(:piece(piece)) == 16 + 4 + bytes
 }
 
 test "a piece's size agrees with a count of its texels, through gaps and long numbers" {
-  deep = Scene { width: 9, height: 9, slices: each(7, 140) }
+  deep = Scene.built_in(width: 9, height: 9, slices: each(7, 140))
   depths = Span { start: each(0, 5), end: each(6, deep.slices) }
   region = Span { start: each(0, 17), end: each(17, 20, 81) }
   message: Message = :piece(merged_piece(deep, Block { depths, region }))
@@ -54,7 +55,7 @@ test "a straight layer's numbers are sent as two bytes each, and not where its m
   matte: List<u8> = [1, 51, 0, 255, 7, 0]
   texels = matte.map(opacity => Texel.straight(Paint { gray: 200, opacity }))
   layer = layer_of(Cutout { width: 3, height: 2, texels }, 0, left: 0, top: 0)
-  scene = Scene.of_shot(Shot.new(5, 3, [layer]), 1)
+  scene = Scene.of_shot(Frame { width: 5, height: 3 }, Shot.new([layer]), 1)
 
   // There's a header, and then two runs of two pixels.
   expect central.assemble(scene).traffic.total_bytes() == 16 + 2 * (4 + 2 * (2 + 2))

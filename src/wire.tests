@@ -20,7 +20,7 @@ fn texels_at(scene: Scene, block: Block, pixel: Size) -> List<Texel> {
 
   count = shot.layers.size
   shot.layers[near * count / scene.slices..far * count / scene.slices].map(
-    layer => layer.texel_at(pixel % scene.width, pixel / scene.width)
+    layer => layer.texel_at(pixel % scene.frame.width, pixel / scene.frame.width)
   )
 }
 
