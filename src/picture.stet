@@ -1,5 +1,6 @@
 // The definition of any scene's picture, slice by slice, and the theorems about it. This is only
 // for claims: it's the single machine that pieces and strips are proved to agree with.
+import ./built_in
 import ./composite { composite, stack_splits }
 import ./fractions { Fractions, fractions_of, grouping_is_free, nothing }
 import ./scene { Scene }
@@ -15,8 +16,11 @@ pub spec fn slice_at(scene: Scene, pixel: Int, depth: Int) -> Fractions {
     return nothing()
   }
 
-  shot = scene.shot else return fractions_of(scene.sample(depth, pixel))
-  composite(shot.slice(depth, scene.slices), pixel % scene.frame.width, pixel / scene.frame.width)
+  width = scene.frame.width
+  match scene.source {
+    :built_in => fractions_of(built_in.sample_at(scene.frame, depth, scene.slices, pixel))
+    :shot(shot) => composite(shot.slice(depth, scene.slices), pixel % width, pixel / width)
+  }
 }
 
 // What a single machine gets for a pixel: it takes each slice from `near` up to `far` once, in
@@ -72,7 +76,7 @@ pub proof fn never_brighter_than_white(scene: Scene, pixel: Int, near: Int, far:
 
 // The slices up to `far` have each of the layers before the next slice once, in order.
 proof fn slices_follow_on(scene: Scene, shot: Shot, pixel: Size, far: Size) {
-  require scene.shot is some(own) and own.value == shot
+  require scene.source is :shot(own) and own.value == shot
   require scene.pixels().has(pixel), far <= scene.slices
   decreases far
 
@@ -88,14 +92,14 @@ proof fn slices_follow_on(scene: Scene, shot: Shot, pixel: Size, far: Size) {
 
 // However a shot is sliced, its picture is the composite of all its layers.
 pub proof fn slices_make_the_shot(scene: Scene) {
-  claim if scene.shot is some(shot) {
+  claim if scene.source is :shot(shot) {
     every pixel in 0..scene.frame.width * scene.frame.height {
       in_depth_order(scene, pixel, 0, scene.slices)
         == composite(shot.layers, pixel % scene.frame.width, pixel / scene.frame.width)
     }
   }
 
-  if scene.shot is some(shot) {
+  if scene.source is :shot(shot) {
     prove every pixel in 0..scene.frame.width * scene.frame.height {
       in_depth_order(scene, pixel, 0, scene.slices)
         == composite(shot.layers, pixel % scene.frame.width, pixel / scene.frame.width)

@@ -1,8 +1,7 @@
 // Partial results. A piece can only be made by rendering, cropping, joining or merging, and each of
 // those keeps it right. So no order of messages and crashes can produce a wrong one.
-import ./fractions { fractions_of }
-import ./picture { adjoining_ranges_merge, in_depth_order, slice_at }
-import ./pixel { Pixel }
+import ./built_in
+import ./picture { adjoining_ranges_merge, in_depth_order }
 import ./scene { Scene }
 import ./span { Block, Span }
 import ./sparse { Sparse }
@@ -20,18 +19,6 @@ pub type Piece {
     @contents.at(place) == in_depth_order(@scene, place, @block.depths.start, @block.depths.end)
   }
 
-fn render_built_in(scene: Scene, depth: Size, region: Span) -> Sparse {
-  claim result.is_within(region)
-  claim every place in region.start..region.end {
-    result.at(place) == fractions_of(scene.sample(depth, place))
-  }
-
-  var pixels = Sparse.new()
-  for place in region.start..region.end { pixels.push(place, Pixel.of(scene.sample(depth, place))) }
-
-  pixels
-}
-
 // Renders a region of one slice.
 pub fn Piece.render(scene: Scene, block: Block) -> Piece {
   require block.depths.length() == 1, scene.depths().contains(block.depths)
@@ -39,9 +26,9 @@ pub fn Piece.render(scene: Scene, block: Block) -> Piece {
   claim result.scene == scene and result.block == block
 
   (depth, region) = (block.depths.start, block.region)
-  contents = match scene.shot {
-    some(shot) => stack.render(shot.slice(depth, scene.slices), scene.frame.width, region)
-    none => render_built_in(scene, depth, region)
+  contents = match scene.source {
+    :built_in => built_in.render(scene.frame, depth, scene.slices, region)
+    :shot(shot) => stack.render(shot.slice(depth, scene.slices), scene.frame.width, region)
   }
 
   Piece { scene, block, contents }

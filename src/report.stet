@@ -18,7 +18,7 @@ pub fn full_text(
   with_drawing: Bool = true,
 ) -> Text {
   var sections: List<Text> = [picture_section(outcome, with_drawing)]
-  if scene.shot is some(shot) { sections.push(slices_section(shot, scene.slices)) }
+  if scene.source is :shot(shot) { sections.push(slices_section(shot, scene.slices)) }
   sections.push(schedule_section(scene, outcome.events))
   if recovery_section(outcome.events) is some(section) { sections.push(section) }
   sections.push(traffic_section(outcome.traffic, baseline.traffic))

@@ -107,7 +107,7 @@ pub fn run(setup: Setup) -> Outcome {
   }
 
   // For a shot, that's the exact composite of all its layers, however many nodes share them.
-  claim if result.picture is some(picture) and setup.scene.shot is some(shot) {
+  claim if result.picture is some(picture) and setup.scene.source is :shot(shot) {
     every i, shade in picture.shades {
       shade
         == composite(shot.layers, i % setup.scene.frame.width, i / setup.scene.frame.width).shade()

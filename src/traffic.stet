@@ -12,9 +12,8 @@ const run_bytes = 4
 
 // A single slice counts as merged if it has several of a shot's layers.
 fn is_merged(piece: Piece) -> Bool {
-  (scene, depths) = (piece.scene, piece.block.depths)
-  depths.length() > 1
-    or (scene.shot is some(shot) and shot.slice(depths.start, scene.slices).size > 1)
+  depths = piece.block.depths
+  depths.length() > 1 or piece.scene.has_several_layers_at(depths.start)
 }
 
 fn piece_bytes(piece: Piece) -> Int {

@@ -1,6 +1,7 @@
 // A slow model of how large a message is. For a piece it counts the scene's texels, and never
 // looks at the pixels that the message holds.
 import big { Nat }
+import ./built_in
 import ./message { Message }
 import ./scene { Scene }
 import ./span { Block }
@@ -15,8 +16,9 @@ fn number_bytes(factors: Int) -> Int {
 
 fn texels_at(scene: Scene, block: Block, pixel: Size) -> List<Texel> {
   (near, far) = (block.depths.start, block.depths.end)
-  shot = scene.shot
-    else return List.filled_by(far - near, i => Texel.premultiplied(scene.sample(near + i, pixel)))
+  :shot(shot) = scene.source else return List.filled_by(far - near, i => {
+    Texel.premultiplied(built_in.sample_at(scene.frame, near + i, scene.slices, pixel))
+  })
 
   count = shot.layers.size
   shot.layers[near * count / scene.slices..far * count / scene.slices].map(

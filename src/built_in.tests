@@ -1,34 +1,35 @@
-import ./pixel { Pixel }
+const square = Frame { width: 100, height: 100 }
 
-const square = Scene.built_in(width: 100, height: 100, slices: 10)
-
-fn sample_at(depth: Size, x: Size, y: Size) -> Sample { square.sample(depth, y * 100 + x) }
+fn in_ten_slices(depth: Size, x: Size, y: Size) -> Sample {
+  sample_at(square, depth, 10, y * 100 + x)
+}
 
 expect props.map(prop => prop.z).is_sorted()
 
 test "a prop is only in the slice at its own distance" {
-  expect sample_at(9, 26, 23) == Sample { light: 230, opacity: 255 }  // the moon
-  expect sample_at(8, 26, 23).opacity == 0
+  expect in_ten_slices(9, 26, 23) == Sample { light: 230, opacity: 255 }  // the moon
+  expect in_ten_slices(8, 26, 23).opacity == 0
 }
 
-test "smoke is translucent" { expect 0 < sample_at(5, 47, 26).opacity < 255 }
+test "smoke is translucent" { expect 0 < in_ten_slices(5, 47, 26).opacity < 255 }
 
 test "every slice has both empty sky and mist" {
   depth = each(0..10)
-  expect sample_at(depth, 0, 0).opacity == 0
-  expect sample_at(depth, 0, 99).opacity > 0
+  expect in_ten_slices(depth, 0, 0).opacity == 0
+  expect in_ten_slices(depth, 0, 99).opacity > 0
 }
 
 // The gray of one pixel, once all of its slices are merged.
-fn shade_of(scene: Scene, at: Size) -> u8 {
+fn shade_of(frame: Frame, slices: Count, at: Size) -> u8 {
   var merged = Pixel.empty()
-  for depth in 0..scene.slices { merged = merged.over(Pixel.of(scene.sample(depth, at))) }
+  for depth in 0..slices {
+    merged = merged.over(Pixel.of(sample_at(frame, depth, slices, at)))
+  }
+
   merged.shade()
 }
 
-fn bottom_row_shade(slices: Count, x: Size) -> u8 {
-  shade_of(Scene { ..square, slices }, 99 * 100 + x)
-}
+fn bottom_row_shade(slices: Count, x: Size) -> u8 { shade_of(square, slices, 99 * 100 + x) }
 
 test "the mist still glows, and the factory still shows, when there are many slices" {
   slices = each(100, 1000)
@@ -58,29 +59,27 @@ fn unsliced_gray(x: Coordinate, y: Coordinate) -> F64 {
 // A sample has only 255ths, so each slice rounds what's in it.
 const slicing_error = 4.0
 
-fn expect_unsliced_grays(scene: Scene) {
-  for at in 0..scene.pixels().end {
-    (x, y) = (
-      center(at % scene.frame.width, scene.frame.width),
-      center(at / scene.frame.width, scene.frame.height),
-    )
-    expect (F64(shade_of(scene, at)) - unsliced_gray(x, y)).abs() <= slicing_error
+fn expect_unsliced_grays(frame: Frame, slices: Count) {
+  for at in 0..frame.pixels().end {
+    (x, y) = (center(at % frame.width, frame.width), center(at / frame.width, frame.height))
+    expect (F64(shade_of(frame, slices, at)) - unsliced_gray(x, y)).abs() <= slicing_error
   }
 }
 
 test "few slices or very many show the same scene as none" {
   expect_unsliced_grays(
-    Scene.built_in(width: 25, height: 12, slices: each(1, 2, 3, 6, 13, 64, 199, 1001))
+    Frame { width: 25, height: 12 },
+    slices: each(1, 2, 3, 6, 13, 64, 199, 1001),
   )
 }
 
 test "the most slices that are allowed show the same scene as none" {
-  expect_unsliced_grays(Scene.built_in(width: 2, height: 3, slices: 65_535))
+  expect_unsliced_grays(Frame { width: 2, height: 3 }, slices: 65_535)
 }
 
 type Slices = Int where 1 <= it <= 1200
 type Side = Int where 1 <= it <= 12
 
 test "any slicing shows the same scene as none" (slices: Slices, width: Side, height: Side) {
-  expect_unsliced_grays(Scene.built_in(width, height, slices))
+  expect_unsliced_grays(Frame { width, height }, slices)
 }
