@@ -95,27 +95,15 @@ fn flatten(front: Sample, back: Sample) -> Sample {
   }
 }
 
-// One pixel of the slice at `depth`, when the stage is cut into equally thick slices. Outside the
-// frame there's nothing.
-pub fn sample_at(frame: Frame, depth: Size, slices: Count, pixel: Size) -> Sample {
+// The part of the stage that one slice has.
+pub type Slab { near: Plane, far: Plane }
+
+// The slices are equally thick.
+pub fn slice(depth: Size, slices: Count) -> Slab {
+  require depth < slices
   claim never panics
 
-  if not (depth < slices and frame.pixels().has(pixel)) { return Sample { light: 0, opacity: 0 } }
-
-  x = center(pixel % frame.width, frame.width)
-  y = center(pixel / frame.width, frame.height)
-  far = front_of(depth + 1, slices)
-  var sample = Sample { light: 0, opacity: 0 }, reached = front_of(depth, slices)
-  for prop in props {
-    if not (reached <= prop.z < far) { continue }
-    hit = prop.sample(x, y)
-    if hit.opacity == 0 { continue }  // Dividing the mist here would only add rounding.
-
-    sample = flatten(flatten(sample, mist(y, reached, prop.z)), hit)
-    reached = prop.z
-  }
-
-  flatten(sample, mist(y, reached, far))
+  Slab { near: front_of(depth, slices), far: front_of(depth + 1, slices) }
 }
 
 // Where a slice begins, and the one before it ends.
@@ -125,6 +113,27 @@ fn front_of(depth: Size, slices: Count) -> Plane {
   (depth * 1000).ceil_div(slices)
 }
 
+// Outside the frame there's nothing.
+pub fn Slab.sample(self, frame: Frame, pixel: Size) -> Sample {
+  claim never panics
+
+  if not frame.pixels().has(pixel) { return Sample { light: 0, opacity: 0 } }
+
+  x = center(pixel % frame.width, frame.width)
+  y = center(pixel / frame.width, frame.height)
+  var sample = Sample { light: 0, opacity: 0 }, reached = @near
+  for prop in props {
+    if not (reached <= prop.z < @far) { continue }
+    hit = prop.sample(x, y)
+    if hit.opacity == 0 { continue }  // Dividing the mist here would only add rounding.
+
+    sample = flatten(flatten(sample, mist(y, reached, prop.z)), hit)
+    reached = prop.z
+  }
+
+  flatten(sample, mist(y, reached, @far))
+}
+
 // Where the middle of a row or a column is on the stage.
 fn center(cell: Size, cells: Count) -> Coordinate {
   require cell < cells
@@ -132,16 +141,14 @@ fn center(cell: Size, cells: Count) -> Coordinate {
   (2 * cell + 1) * 500 / cells
 }
 
-pub fn render(frame: Frame, depth: Size, slices: Count, region: Span) -> Sparse {
+pub fn render(slab: Slab, frame: Frame, region: Span) -> Sparse {
   claim result.is_within(region)
   claim every place in region.start..region.end {
-    result.at(place) == fractions_of(sample_at(frame, depth, slices, place))
+    result.at(place) == fractions_of(slab.sample(frame, place))
   }
 
   var pixels = Sparse.new()
-  for place in region.start..region.end {
-    pixels.push(place, Pixel.of(sample_at(frame, depth, slices, place)))
-  }
+  for place in region.start..region.end { pixels.push(place, Pixel.of(slab.sample(frame, place))) }
 
   pixels
 }

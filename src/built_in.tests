@@ -1,29 +1,29 @@
 const square = Frame { width: 100, height: 100 }
 
-fn in_ten_slices(depth: Size, x: Size, y: Size) -> Sample {
-  sample_at(square, depth, 10, y * 100 + x)
+fn sample_at(depth: Size, x: Size, y: Size) -> Sample {
+  slice(depth, 10).sample(square, y * 100 + x)
 }
 
 expect props.map(prop => prop.z).is_sorted()
 
 test "a prop is only in the slice at its own distance" {
-  expect in_ten_slices(9, 26, 23) == Sample { light: 230, opacity: 255 }  // the moon
-  expect in_ten_slices(8, 26, 23).opacity == 0
+  expect sample_at(9, 26, 23) == Sample { light: 230, opacity: 255 }  // the moon
+  expect sample_at(8, 26, 23).opacity == 0
 }
 
-test "smoke is translucent" { expect 0 < in_ten_slices(5, 47, 26).opacity < 255 }
+test "smoke is translucent" { expect 0 < sample_at(5, 47, 26).opacity < 255 }
 
 test "every slice has both empty sky and mist" {
   depth = each(0..10)
-  expect in_ten_slices(depth, 0, 0).opacity == 0
-  expect in_ten_slices(depth, 0, 99).opacity > 0
+  expect sample_at(depth, 0, 0).opacity == 0
+  expect sample_at(depth, 0, 99).opacity > 0
 }
 
 // The gray of one pixel, once all of its slices are merged.
 fn shade_of(frame: Frame, slices: Count, at: Size) -> u8 {
   var merged = Pixel.empty()
   for depth in 0..slices {
-    merged = merged.over(Pixel.of(sample_at(frame, depth, slices, at)))
+    merged = merged.over(Pixel.of(slice(depth, slices).sample(frame, at)))
   }
 
   merged.shade()

@@ -18,7 +18,7 @@ pub spec fn slice_at(scene: Scene, pixel: Int, depth: Int) -> Fractions {
 
   width = scene.frame.width
   match scene.source {
-    :built_in => fractions_of(built_in.sample_at(scene.frame, depth, scene.slices, pixel))
+    :built_in => fractions_of(built_in.slice(depth, scene.slices).sample(scene.frame, pixel))
     :shot(shot) => composite(shot.slice(depth, scene.slices), pixel % width, pixel / width)
   }
 }

@@ -27,7 +27,7 @@ pub fn Piece.render(scene: Scene, block: Block) -> Piece {
 
   (depth, region) = (block.depths.start, block.region)
   contents = match scene.source {
-    :built_in => built_in.render(scene.frame, depth, scene.slices, region)
+    :built_in => built_in.render(built_in.slice(depth, scene.slices), scene.frame, region)
     :shot(shot) => stack.render(shot.slice(depth, scene.slices), scene.frame.width, region)
   }
 

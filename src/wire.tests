@@ -17,7 +17,7 @@ fn number_bytes(factors: Int) -> Int {
 fn texels_at(scene: Scene, block: Block, pixel: Size) -> List<Texel> {
   (near, far) = (block.depths.start, block.depths.end)
   :shot(shot) = scene.source else return List.filled_by(far - near, i => {
-    Texel.premultiplied(built_in.sample_at(scene.frame, near + i, scene.slices, pixel))
+    Texel.premultiplied(built_in.slice(near + i, scene.slices).sample(scene.frame, pixel))
   })
 
   count = shot.layers.size
