@@ -2,6 +2,7 @@
 // itself is the Scene's.
 import ./count { Count }
 import ./distance { Distance }
+import ./extent { Extent }
 import ./texel { Texel }
 
 // A fill together with its matte, row by row.
@@ -11,15 +12,15 @@ pub data Cutout { width: Size, height: Size, texels: List<Texel> }
 // Many layers may share one cutout.
 pub data Layer { distance: Distance, fill_name: Text, cutout: Frozen<Cutout>, left: Int, top: Int }
 
-pub fn Layer.has_row(self, y: Size) -> Bool { y - @cutout.height < @top <= y }
+pub fn Layer.columns(self) -> Extent { Extent { start: @left, length: @cutout.width } }
 
-pub fn Layer.has_column(self, x: Size) -> Bool { x - @cutout.width < @left <= x }
+pub fn Layer.rows(self) -> Extent { Extent { start: @top, length: @cutout.height } }
 
 // Where its image doesn't reach, a layer is empty.
 pub fn Layer.texel_at(self, x: Size, y: Size) -> Texel {
   claim never panics
 
-  if not (@has_column(x) and @has_row(y)) { return :outside }
+  if not (@columns().has(x) and @rows().has(y)) { return :outside }
   @cutout.texels[(y - @top) * @cutout.width + (x - @left)]
 }
 

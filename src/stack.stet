@@ -11,7 +11,7 @@ import ./sparse { Sparse }
 // Merging by halves keeps most of the numbers short, however deep the stack is.
 fn pixel_at(layers: [Frozen<Layer>], x: Size, y: Size) -> Pixel {
   // No time goes on a layer whose image is somewhere else, whatever its shape.
-  proved require every layer in layers { layer.has_column(x) and layer.has_row(y) }
+  proved require every layer in layers { layer.columns().has(x) and layer.rows().has(y) }
   claim result.value() == composite(layers, x, y)
 
   if layers.is_empty() { return Pixel.empty() }
@@ -40,13 +40,11 @@ fn Window.around(region: Span, width: Count) -> Window {
 }
 
 fn Window.is_reached_by(self, layer: Layer) -> Bool {
-  @columns.start - layer.cutout.width < layer.left < @columns.end
-    and @rows.start - layer.cutout.height < layer.top < @rows.end
+  layer.columns().reaches(@columns) and layer.rows().reaches(@rows)
 }
 
 fn Window.is_filled_by(self, layer: Layer) -> Bool {
-  @columns.end - layer.cutout.width <= layer.left <= @columns.start
-    and @rows.end - layer.cutout.height <= layer.top <= @rows.start
+  layer.columns().fills(@columns) and layer.rows().fills(@rows)
 }
 
 // Up to this many pixels, it's quicker to deal the layers out than to go on halving. But that takes
@@ -56,16 +54,16 @@ const few_layers = 256
 
 // The layers that reach each column.
 fn by_column(layers: [Frozen<Layer>], columns: Span) -> List<List<Frozen<Layer>>> {
+  proved require every layer in layers { layer.columns().reaches(columns) }
   claim result.size == columns.length()
   claim every i, stack in result {
-    stack == layers.filter(layer => layer.has_column(columns.start + i))
+    stack == layers.filter(layer => layer.columns().has(columns.start + i))
   }
 
   var stacks = List.filled(columns.length(), List<Frozen<Layer>>())
   for layer in layers {
-    for x in max(layer.left, columns.start)..min(layer.left + layer.cutout.width, columns.end) {
-      stacks[x - columns.start].push(layer)
-    }
+    reached = layer.columns().overlap(columns)
+    for x in reached.start..reached.end { stacks[x - columns.start].push(layer) }
   }
 
   stacks
@@ -73,7 +71,12 @@ fn by_column(layers: [Frozen<Layer>], columns: Span) -> List<List<Frozen<Layer>>
 
 fn render_row(edit pixels: Sparse, layers: [Frozen<Layer>], width: Count, region: Span) {
   proved require region.start % width + region.length() <= width
-  proved require every layer in layers { layer.has_row(region.start / width) }
+  proved require every layer in layers { layer.rows().has(region.start / width) }
+  proved require every layer in layers {
+    layer.columns()
+      .reaches(Span { start: region.start % width, end: region.start % width + region.length() })
+  }
+
   proved require every place in pixels.places { place < region.start }
   claim every place in pixels.places { (old pixels).places.has(place) or region.has(place) }
   claim every at in 0..region.start { pixels.at(at) == (old pixels).at(at) }

@@ -12,7 +12,7 @@ proof fn others_add_nothing(layers: [Frozen<Layer>], window: Window, x: Size, y:
 
 proof fn other_columns_add_nothing(layers: [Frozen<Layer>], x: Size, y: Size) {
   decreases layers.size
-  claim composite(layers.filter(layer => layer.has_column(x)), x, y) == composite(layers, x, y)
+  claim composite(layers.filter(layer => layer.columns().has(x)), x, y) == composite(layers, x, y)
 
   if layers.size > 0 { other_columns_add_nothing(layers[..layers.size - 1], x, y) }
 }
