@@ -1,4 +1,6 @@
-// Renders some of a shot's layers as one slice, with no rounding.
+// Renders a stack of a shot's layers as one slice, with no rounding. A slice may have thousands of
+// small layers, few of which reach any one place. So the region is halved again and again, and each
+// part only looks at the layers that reach it.
 part proofs/stack
 
 import ./composite { composite, stack_splits }
@@ -21,7 +23,7 @@ fn pixel_at(layers: [Frozen<Layer>], x: Size, y: Size) -> Pixel {
   pixel_at(layers[..middle], x, y).over(pixel_at(layers[middle..], x, y))
 }
 
-// A rectangle of the frame.
+// A rectangle of the frame, around the region that's being rendered.
 data Window { columns: Span, rows: Span }
 
 fn Window.around(region: Span, width: Count) -> Window {
@@ -47,13 +49,41 @@ fn Window.is_filled_by(self, layer: Layer) -> Bool {
   layer.columns().fills(@columns) and layer.rows().fills(@rows)
 }
 
-// Up to this many pixels, it's quicker to deal the layers out than to go on halving. But that takes
-// room for each layer in each column, so a deep stack is halved further.
+// Where to halve the window's region: between two rows, or if it has just one, between two columns.
+// If rows weren't divided, each pixel would have to look at every tall layer that crosses its row.
+fn Window.middle_of(self, region: Span, width: Count) -> Size {
+  if @rows.length() > 1 {
+    (@rows.start + @rows.length() / 2) * width
+  } else {
+    region.start + region.length() / 2
+  }
+}
+
+// How to render a window. Halving always comes to an end, since a layer either misses a single
+// pixel or fills it.
+type Method =
+  | skip  // No layer is here, so an empty part of the frame costs nothing.
+  | pixel_by_pixel  // Every layer is at every pixel, so halving would leave none out.
+  | by_column  // Layers begin or end all along a short row, so halving would be slow to finish.
+  | by_halves  // Each half may be reached by fewer layers.
+
+// Dealing the layers out to columns makes a list for each, even an empty one. In a longer row it's
+// quicker to go on halving, which skips the gaps.
 const short_row = 128
+
+// Dealing out takes room for each layer in each of its columns, so a deeper stack is halved
+// further.
 const few_layers = 256
 
+fn Window.method_for(self, reaching: [Frozen<Layer>]) -> Method {
+  if reaching.is_empty() { return :skip }
+  if reaching.all(layer => @is_filled_by(layer)) { return :pixel_by_pixel }
+  is_short_row = @rows.length() == 1 and @columns.length() <= short_row
+  if is_short_row and reaching.size <= few_layers { :by_column } else { :by_halves }
+}
+
 // The layers that reach each column.
-fn by_column(layers: [Frozen<Layer>], columns: Span) -> List<List<Frozen<Layer>>> {
+fn deal_out(layers: [Frozen<Layer>], columns: Span) -> List<List<Frozen<Layer>>> {
   proved require every layer in layers { layer.columns().reaches(columns) }
   claim result.size == columns.length()
   claim every i, stack in result {
@@ -69,14 +99,9 @@ fn by_column(layers: [Frozen<Layer>], columns: Span) -> List<List<Frozen<Layer>>
   stacks
 }
 
-fn render_row(edit pixels: Sparse, layers: [Frozen<Layer>], width: Count, region: Span) {
-  proved require region.start % width + region.length() <= width
-  proved require every layer in layers { layer.rows().has(region.start / width) }
-  proved require every layer in layers {
-    layer.columns()
-      .reaches(Span { start: region.start % width, end: region.start % width + region.length() })
-  }
-
+fn render_by_column(edit pixels: Sparse, layers: [Frozen<Layer>], width: Count, region: Span) {
+  proved require region.length() > 0 and Window.around(region, width).rows.length() == 1
+  proved require every layer in layers { Window.around(region, width).is_reached_by(layer) }
   proved require every place in pixels.places { place < region.start }
   claim every place in pixels.places { (old pixels).places.has(place) or region.has(place) }
   claim every at in 0..region.start { pixels.at(at) == (old pixels).at(at) }
@@ -85,7 +110,7 @@ fn render_row(edit pixels: Sparse, layers: [Frozen<Layer>], width: Count, region
   }
 
   (left, y) = (region.start % width, region.start / width)
-  for i, stack in by_column(layers, Span { start: left, end: left + region.length() }) {
+  for i, stack in deal_out(layers, Span { start: left, end: left + region.length() }) {
     invariant every place in pixels.places { place < region.start + i }
     invariant every place in pixels.places { (old pixels).places.has(place) or region.has(place) }
     invariant every at in region.start..region.start + i {
@@ -98,8 +123,7 @@ fn render_row(edit pixels: Sparse, layers: [Frozen<Layer>], width: Count, region
   }
 }
 
-// A slice may have thousands of small layers, few of which reach any one place. So the region is
-// halved, by rows and then by columns, until a part is small, or each layer fills it or misses it.
+// Adds a region's pixels after those that are there already.
 fn render_region(edit pixels: Sparse, layers: [Frozen<Layer>], width: Count, region: Span) {
   proved require every place in pixels.places { place < region.start }
   claim every place in pixels.places { (old pixels).places.has(place) or region.has(place) }
@@ -117,28 +141,18 @@ fn render_region(edit pixels: Sparse, layers: [Frozen<Layer>], width: Count, reg
     others_add_nothing(layers, window, at % width, at / width)
   }
 
-  if reaching.is_empty() { return }
-  if reaching.all(layer => window.is_filled_by(layer)) {
-    for at in region.start..region.end {
+  match window.method_for(reaching) {
+    :skip => {}
+    :pixel_by_pixel => for at in region.start..region.end {
       pixels.push(at, pixel_at(reaching, at % width, at / width))
     }
-
-    return
+    :by_column => render_by_column(edit pixels, reaching, width, region)
+    :by_halves => {
+      middle = window.middle_of(region, width)
+      render_region(edit pixels, reaching, width, Span { ..region, end: middle })
+      render_region(edit pixels, reaching, width, Span { ..region, start: middle })
+    }
   }
-
-  if window.rows.length() == 1 and region.length() <= short_row and reaching.size <= few_layers {
-    render_row(edit pixels, reaching, width, region)
-    return
-  }
-
-  middle = if window.rows.length() > 1 {
-    (window.rows.start + window.rows.length() / 2) * width
-  } else {
-    region.start + region.length() / 2
-  }
-
-  render_region(edit pixels, reaching, width, Span { ..region, end: middle })
-  render_region(edit pixels, reaching, width, Span { ..region, start: middle })
 }
 
 // Renders a region of a frame that's `width` pixels wide.
