@@ -1,6 +1,7 @@
 // The command's options, and its report on the built-in scene.
 import server/scenarios { CommandResult, run_command }
 import ./command { with_tool }
+import ./report
 
 test "it draws a picture of the size that's asked for" with scenarios {
   with_tool(() => {
