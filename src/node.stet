@@ -15,7 +15,7 @@ import ./requests { Patience, Requests }
 import ./scene { Scene }
 import ./schedule { NodeId, Share, is_duty, owns }
 import ./shelf { Shelf }
-import ./span { Block, Span }
+import ./span { Block }
 import ./strip { Strip }
 import ./turn { Event, Turn }
 

@@ -1,9 +1,7 @@
 // Who may make a partial result once nodes have gone missing. This is only for claims: the nodes
 // follow src/node.stet, which is proved to keep to it.
 import ./scene { Scene }
-import ./schedule {
-  NodeId, Share, halves, is_group_of, is_half_of, one_owner, owns, owns_pixel, shares_are_even,
-}
+import ./schedule { NodeId, Share, halves, is_group_of, is_half_of, one_owner, owns, owns_pixel }
 import ./span { Block, Span }
 
 // The group that `group` is a half of, among those that `whole` is divided into.

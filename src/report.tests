@@ -2,8 +2,8 @@
 import ./central
 import ./crash { Crash }
 import ./fixtures { render_slice }
-import ./message { Envelope, Message }
-import ./recording { Recording }
+import ./message { Envelope }
+import ./recording
 import ./schedule { Share }
 import ./simulation { Setup }
 import ./span { Span }

@@ -48,9 +48,9 @@ pub proof fn order_of_lines_is_ignored(a: List<Frozen<Layer>>, b: List<Frozen<La
   claim Shot.new(a) == Shot.new(b)
 }
 
-// The layers that one node has, when the shot is divided among `nodes`. There may be none.
-pub fn Shot.slice(self, node: Size, nodes: Count) -> [Frozen<Layer>] {
-  require node < nodes
+// The layers of the slice at `depth`, when the shot is cut into `slices`. There may be none.
+pub fn Shot.slice(self, depth: Size, slices: Count) -> [Frozen<Layer>] {
+  require depth < slices
 
-  @layers[node * @layers.size / nodes..(node + 1) * @layers.size / nodes]
+  @layers[depth * @layers.size / slices..(depth + 1) * @layers.size / slices]
 }
