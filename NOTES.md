@@ -23,8 +23,8 @@
 ## Other rules
 
 **The simulation**
-- The picture goes to a display, which is a machine of its own. It can't render, and it never crashes,
-  though its messages can be lost. Central assembly sends every slice to that same machine.
+- The display can't render, and it never crashes, though its messages can be lost. Central assembly
+  sends every slice to that same machine.
 - A message takes 1 to 3 ticks, whatever its size. Rendering and merging take no time. A request is
   repeated every 10 ticks, and is never withdrawn. `--seed` only changes what the network does.
 - A node crashes before it acts at the given tick, loses all that it held and stays down. What it has
@@ -34,12 +34,10 @@
   requests in a row unanswered, and asks it again as soon as it's heard from.
 - A missing node's strip is made by the next node that isn't missing, going around from the last to
   node 0.
-- `--loss` stops at 99, since a run could never end at 100. Nodes, width and height stop at 65,535,
-  which keeps the arithmetic from overflowing. Memory runs out well before all three are that large.
 
 **Slices**
-- There are as many slices as nodes. Each slice of the built-in scene is rounded, so a pixel may be up
-  to 4 of the 256 grays from the unsliced scene. Nothing is rounded in a slice of a shot.
+- Each slice of the built-in scene is rounded, so a pixel may be up to 4 of the 256 grays from the
+  unsliced scene. Nothing is rounded in a slice of a shot.
 
 **Shots**
 - A refusal names the shot's first faulty line. A pixel that's too bright is given as `x 1, y 0`,
