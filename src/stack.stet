@@ -117,6 +117,7 @@ fn render_by_column(edit pixels: Sparse, layers: [Frozen<Layer>], width: Count, 
       pixels.at(at) == composite(layers, at % width, at / width)
     }
 
+    // The region is within one row, so its pixels and the columns go along together.
     prove (region.start + i) % width == left + i and (region.start + i) / width == y
     proof other_columns_add_nothing(layers, left + i, y)
     pixels.push(region.start + i, pixel_at(stack, left + i, y))
